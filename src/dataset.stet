@@ -1,0 +1,52 @@
+// Reads the examples to train on, from CSV.
+import csv
+
+pub type Width = Int where it >= 1
+
+// Each example is a row of numbers: its inputs, and then its targets.
+pub type Dataset { pub readonly width: Width, pub readonly numbers: List<F64> }
+  claim @numbers.size > 0
+
+pub type Problem =
+  | no_examples
+  | wrong_width(line: Int, found: Int, expected: Int)
+  | not_a_number(line: Int, column: Int)
+
+Problem is Shown {
+  fn text(self) -> LogLine {
+    match self {
+      :no_examples => "there are no examples"
+      :wrong_width(line, found, expected) =>
+        "line {line}: the shape needs {expected} columns, but there are {found}"
+      :not_a_number(line, column) => "line {line}: column {column} isn't a finite number"
+    }
+  }
+}
+
+// Every row needs `width` columns. The first may be a header.
+pub fn parse(text: Str, width: Width) -> Dataset {
+  var reader = csv.reader(text, ','), numbers = List<F64>(), is_first_row = true
+  while reader.next() {
+    if reader.row.size != width {
+      fail Problem.wrong_width(reader.line, reader.row.size, width)
+    }
+
+    if replace(edit is_first_row, false) and is_header(reader.row) { continue }
+    for index, cell in reader.row {
+      numbers.push(parse_number(cell) else fail Problem.not_a_number(reader.line, index + 1))
+    }
+  }
+
+  if numbers.is_empty() { fail Problem.no_examples }
+  Dataset { width, numbers }
+}
+
+// A row that has even one number is an example, so that a typo in it is reported and not skipped.
+fn is_header(row: [Text]) -> Bool { row.all(cell => parse_number(cell) is none) }
+
+fn parse_number(text: Str) -> F64? {
+  number = try text.trim().to_float()
+  if number.is_finite() { number } else { none }
+}
+
+pub fn Dataset.example_count(self) -> Int { @numbers.size / @width }

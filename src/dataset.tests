@@ -1,0 +1,30 @@
+test "rows are read in order, with or without a header" {
+  examples = parse(each("", "x,y\n", "\u{feff}\"x, in m\",y\r\n") + "1, 2.5\r\n\n-3e2,\"4\"", 2)
+  expect examples.numbers == [1.0, 2.5, -300.0, 4.0]
+  expect examples.example_count() == 2
+}
+
+test "what is written reads back the same" (first: (i32, i32), rest: List<(i32, i32)>) {
+  numbers = ([first] + rest).flat_map(((x, y)) => [F64(x) / 7.0, F64(y) / 7.0])
+  text = numbers.chunks(2).map(row => "{row[0]},{row[1]}\n").join("")
+  expect parse(text, 2).numbers == numbers
+}
+
+test "a file without examples is refused" {
+  expect parse(each("", "\n\n", "x,y\n"), 2) fails Problem.no_examples
+}
+
+test "a cell that isn't a finite number is refused" {
+  cell = each("", "one", "nan", "inf", "1e999")
+  expect parse("1,2\n\n3,{cell}\n", 2) fails Problem.not_a_number(3, 2)
+}
+
+test "only a first row without numbers is a header" {
+  expect parse("1,2o\n3,4\n", 2) fails Problem.not_a_number(1, 2)
+  expect parse("x,y\nx,y\n3,4\n", 2) fails Problem.not_a_number(2, 1)
+}
+
+test "a row of another width is refused" {
+  expect parse("1,2\n3\n", 2) fails Problem.wrong_width(2, 1, 2)
+  expect parse("x,y,z\n1,2\n", 2) fails Problem.wrong_width(1, 3, 2)
+}
