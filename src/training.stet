@@ -1,0 +1,80 @@
+// Trains one cell's model, a step at a time, and says whether it has diverged.
+import ./dataset { Dataset }
+import ./network { Measurement, Network }
+import ./schedule { Cell, Step }
+
+// How many times its starting value the loss may reach.
+pub type Growth = F64 where it >= 1.0 and it.is_finite()
+
+// What all runs share. They start from the same weights, so only their rates differ.
+pub type Setup {
+  examples: Dataset,
+  network: Network,
+  start: Measurement,
+  pub readonly steps: Step,
+  pub readonly max_growth: Growth,
+}
+
+// Returns none if the loss isn't finite to begin with, since no rate would be to blame for that.
+pub fn Setup.of(
+  take examples: Dataset,
+  take network: Network,
+  steps: Step,
+  max_growth: Growth,
+) -> Setup? {
+  start = network.measure(examples)
+  if not start.loss.is_finite() { return none }
+  Setup { examples, network, start, steps, max_growth }
+}
+
+pub fn Setup.starting_loss(self) -> F64 { @start.loss }
+
+pub data Divergence { step: Step, loss: F64 }
+pub type Outcome = finished | diverged(Divergence)
+
+pub type Run {
+  setup: read Setup,
+  pub readonly cell: Cell,
+  network: Network,
+  measurement: Measurement,  // This is always of the network's current weights.
+  steps_taken: Int = 0,
+  pub readonly outcome: Outcome? = none,
+}
+  claim if @outcome is none { 0 <= @steps_taken < @setup.steps }
+  claim if @outcome is some(:finished) { @steps_taken == @setup.steps }
+
+  // A run that has ended stays as it is, so a divergence can't be followed by a finish.
+  claim every method {
+    if (old self).outcome is not none { identical(self, old self) }
+  }
+
+pub fn Run.new(setup: Setup, cell: Cell) -> Run {
+  claim result.cell == cell and result.steps_taken == 0 and result.outcome is none
+
+  Run { setup, cell, network: setup.network, measurement: setup.start }
+}
+
+// The loss is judged after the weights move, so the last step of the budget can diverge too.
+pub fn Run.step(edit self) {
+  require @outcome is none
+
+  claim @steps_taken == old @steps_taken + 1 and @cell == old @cell
+  claim Network.descend.calls.size == 1
+  claim before Network.descend(_, _, rate) { rate == (old @cell).rate_at(old @steps_taken + 1) }
+  claim last Network.measure returned latest and identical(latest.loss, @measurement.loss)
+  claim (@outcome is some(:diverged(_)))
+    == (not @measurement.loss.is_finite()
+      or @measurement.loss > @setup.max_growth * @setup.start.loss)
+
+  step = @steps_taken + 1
+  @network.descend(@measurement, @cell.rate_at(step))
+  @measurement = @network.measure(@setup.examples)
+  @steps_taken = step
+
+  loss = @measurement.loss
+  if not loss.is_finite() or loss > @setup.max_growth * @setup.start.loss {
+    @outcome = :diverged(Divergence { step, loss })
+  } else if step == @setup.steps {
+    @outcome = :finished
+  }
+}
