@@ -1,0 +1,154 @@
+// The state of every cell in the grid, and what a divergence means for the others.
+import ./schedule { Cell, Peak, Warmup }
+import ./training { Divergence }
+
+pub type Status = waiting | running | finished | diverged(Divergence) | ruled_out(Timing)
+
+// Whether a cell was ruled out before, during or after its run.
+pub type Timing = inferred | cut_short | overruled
+
+pub data Entry { cell: Cell, status: Status }
+
+// The place of an entry on its board.
+pub type Id = Size
+
+// `entries` are in the order in which they start, and none before `next` is waiting.
+pub type Board { pub readonly entries: List<Entry>, next: Size = 0 }
+  claim @next <= @entries.size
+  claim every id in 0..@next { @entries[id].status is not :waiting }
+
+  // Only a recorded divergence rules a cell out.
+  claim every entry in @entries {
+    if entry.status is :ruled_out(_) { is_dominated(entry.cell, @entries) }
+  }
+
+  // No cell that a divergence dominates can start, go on running or count as stable.
+  claim every entry in @entries {
+    if entry.status is :waiting | :running | :finished { not is_dominated(entry.cell, @entries) }
+  }
+
+  // The grid stays the same, and a cell only becomes finished when its run says so.
+  claim every method {
+    @entries.size == (old @entries).size
+      and every id, entry in @entries { identical(entry.cell, (old @entries)[id].cell) }
+  }
+  claim every method except [finish] {
+    every id, entry in @entries {
+      if entry.status is :finished { (old @entries)[id].status is :finished }
+    }
+  }
+
+pub spec fn is_dominated(cell: Cell, entries: [Entry]) -> Bool {
+  any other in entries {
+    other.status is :diverged(_)
+      and other.cell.peak <= cell.peak
+      and other.cell.warmup >= cell.warmup
+  }
+}
+
+fn dominates(diverged: Cell, cell: Cell) -> Bool {
+  diverged.peak <= cell.peak and diverged.warmup >= cell.warmup
+}
+
+// Low peaks start first, and long warmups first among those. So each cell starts after all the
+// cells that could rule it out, and as little work as possible is wasted.
+pub fn Board.new(warmups: [Warmup], peaks: [Peak]) -> Board {
+  claim every entry in result.entries { entry.status is :waiting }
+
+  var cells = peaks.flat_map(peak => warmups.map(warmup => Cell { warmup, peak }))
+  cells.sort_by(cell => (cell.peak, -cell.warmup))
+  cells.dedup()
+  Board { entries: cells.map(cell => Entry { cell, status: :waiting }) }
+}
+
+// Marks the next waiting cell as running.
+pub fn Board.start_next(edit self) -> (Id, Cell)? {
+  claim (result is none) == (old @entries).all(entry => entry.status is not :waiting)
+  claim if result is some((id, cell)) {
+    id < @entries.size
+      and (old @entries)[id].status is :waiting
+      and @entries[id].status is :running
+      and identical(@entries[id].cell, cell)
+  }
+
+  while @next < @entries.size {
+    id = @next
+    @next += 1
+    if @entries[id].status is :waiting {
+      @entries[id].status = :running
+      return (id, @entries[id].cell)
+    }
+  }
+
+  none
+}
+
+pub fn Board.is_running(self, id: Id) -> Bool { @entries[id].status is :running }
+
+// A cell that was cut short during its last step stays cut short.
+pub fn Board.finish(edit self, id: Id) {
+  claim every other, entry in @entries {
+    if other != id { identical(entry, (old @entries)[other]) }
+  }
+
+  if @is_running(id) { @entries[id].status = :finished }
+}
+
+// Returns the entries that this divergence is the first to rule out.
+pub fn Board.record_divergence(edit self, id: Id, divergence: Divergence) -> List<Entry> {
+  require id < @entries.size, @is_running(id)
+
+  claim @entries[id].status is :diverged(_)
+
+  diverged = @entries[id].cell
+  @entries[id].status = :diverged(divergence)
+
+  var ruled_out = List<Entry>()
+  for edit entry in @entries {
+    if dominates(diverged, entry.cell) and timing_for(entry.status) is some(timing) {
+      entry.status = :ruled_out(timing)
+      ruled_out.push(entry)
+    }
+  }
+
+  ruled_out
+}
+
+// A cell that's already known to be unstable keeps its status.
+table timing_for(status: Status) -> Timing? {
+  :waiting      => :inferred
+  :running      => :cut_short
+  :finished     => :overruled
+  :diverged(_)  => none
+  :ruled_out(_) => none
+}
+
+pub fn Board.highest_stable_peak(self, warmup: Warmup) -> Peak? {
+  claim if result is some(peak) {
+    any entry in @entries {
+      entry.status is :finished and entry.cell.warmup == warmup and entry.cell.peak == peak
+    }
+  }
+
+  claim every entry in @entries {
+    if entry.status is :finished and entry.cell.warmup == warmup {
+      result is some(peak) and entry.cell.peak <= peak
+    }
+  }
+
+  // Nobody is told to use a peak when one that's no higher diverged with at least as long a warmup.
+  claim every entry in @entries {
+    if result is some(peak) and entry.status is :diverged(_) and entry.cell.warmup >= warmup {
+      peak < entry.cell.peak
+    }
+  }
+
+  var highest: Peak? = none
+  for entry in @entries {
+    if entry.status is not :finished or entry.cell.warmup != warmup { continue }
+    if highest is some(peak) and peak >= entry.cell.peak { continue }
+    highest = entry.cell.peak
+  }
+
+  highest
+}
