@@ -7,6 +7,18 @@ pub type Status = waiting | running | finished | diverged(Divergence) | ruled_ou
 // Whether a cell was ruled out before, during or after its run.
 pub type Timing = inferred | cut_short | overruled
 
+pub fn Status.label(self) -> Text {
+  match self {
+    :waiting => "waiting"
+    :running => "running"
+    :finished => "stable"
+    :diverged(divergence) => "diverged@{divergence.step}"
+    :ruled_out(:inferred) => "inferred"
+    :ruled_out(:cut_short) => "cut-short"
+    :ruled_out(:overruled) => "overruled"
+  }
+}
+
 pub data Entry { cell: Cell, status: Status }
 
 // The place of an entry on its board.
@@ -83,6 +95,8 @@ pub fn Board.start_next(edit self) -> (Id, Cell)? {
   none
 }
 
+pub fn Board.snapshot(self) -> Board { self }
+
 pub fn Board.is_running(self, id: Id) -> Bool { @entries[id].status is :running }
 
 // A cell that was cut short during its last step stays cut short.
@@ -91,12 +105,12 @@ pub fn Board.finish(edit self, id: Id) {
     if other != id { identical(entry, (old @entries)[other]) }
   }
 
-  if @is_running(id) { @entries[id].status = :finished }
+  if @entries[id].status is :running { @entries[id].status = :finished }
 }
 
 // Returns the entries that this divergence is the first to rule out.
 pub fn Board.record_divergence(edit self, id: Id, divergence: Divergence) -> List<Entry> {
-  require id < @entries.size, @is_running(id)
+  require id < @entries.size, @entries[id].status is :running
 
   claim @entries[id].status is :diverged(_)
 

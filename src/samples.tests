@@ -18,7 +18,6 @@ pub fn parabola(steps: Step, max_growth: Growth = 10.0) -> Setup {
 pub fn train_alone(setup: Setup, cell: Cell) -> Outcome {
   var run = Run(setup, cell)
   loop {
-    if run.outcome is some(outcome) { return outcome }
-    run.step()
+    if run.step() is some(outcome) { return outcome }
   }
 }

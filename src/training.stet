@@ -38,7 +38,7 @@ pub type Run {
   network: Network,
   measurement: Measurement,  // This is always of the network's current weights.
   steps_taken: Int = 0,
-  pub readonly outcome: Outcome? = none,
+  outcome: Outcome? = none,
 }
   claim if @outcome is none { 0 <= @steps_taken < @setup.steps }
   claim if @outcome is some(:finished) { @steps_taken == @setup.steps }
@@ -55,9 +55,11 @@ pub fn Run.new(setup: Setup, cell: Cell) -> Run {
 }
 
 // The loss is judged after the weights move, so the last step of the budget can diverge too.
-pub fn Run.step(edit self) {
+// Returns the outcome if this step ends the run.
+pub fn Run.step(edit self) -> Outcome? {
   require @outcome is none
 
+  claim identical(result, @outcome)
   claim @steps_taken == old @steps_taken + 1 and @cell == old @cell
   claim Network.descend.calls.size == 1
   claim before Network.descend(_, _, rate) { rate == (old @cell).rate_at(old @steps_taken + 1) }
@@ -77,4 +79,6 @@ pub fn Run.step(edit self) {
   } else if step == @setup.steps {
     @outcome = :finished
   }
+
+  @outcome
 }

@@ -1,0 +1,81 @@
+// Trains the cells of a board on several threads at once.
+import cores
+import logging
+import ./board { Board, Entry, Id }
+import ./schedule { Cell }
+import ./training { Divergence, Run, Setup }
+
+// `cores.each` can't start more threads than this.
+pub type Jobs = Int where 1 <= it <= 256
+
+locked port Cells = Board { start_next, is_running, finish, record_divergence, snapshot }
+
+// Returns the board once every cell is settled.
+pub fn search(setup: Setup, take grid: Board, jobs: Jobs) -> Board {
+  with Cells = grid {
+    train_all(setup, jobs)
+    Cells.snapshot()
+  }
+}
+
+fn train_all(setup: Setup, jobs: Jobs) {
+  cores.each(jobs, _ => {
+    while Cells.start_next() is some((id, cell)) { train(setup, id, cell) }
+  })
+}
+
+fn train(setup: Setup, id: Id, cell: Cell) {
+  // The board is asked again before every step.
+  claim before Run.step(run) {
+    identical(run.cell, cell)
+      and last Cells.is_running(id) returned true
+      and Run.step.calls.size < Cells.is_running.calls.size
+  }
+
+  // The board is only told what this cell's own run found.
+  claim before record_divergence(diverged, _, _) {
+    diverged == id and last Run.step returned some(:diverged(_))
+  }
+
+  claim before Cells.finish(finished) {
+    finished == id and Run.step.calls.size == setup.steps and last Run.step returned some(:finished)
+  }
+
+  var run = Run(setup, cell)
+  while Cells.is_running(id) {
+    outcome = run.step() else continue
+    match outcome {
+      :finished => Cells.finish(id)
+      :diverged(divergence) => record_divergence(id, cell, divergence)
+    }
+
+    return
+  }
+}
+
+// This is one step, so that no other thread can cut the run short between the test and the record,
+// or log in the middle of this divergence's lines.
+fn record_divergence(id: Id, cell: Cell, divergence: Divergence) {
+  atomic Cells {
+    if Cells.is_running(id) {
+      log_divergence(cell, divergence, Cells.record_divergence(id, divergence))
+    }
+  }
+}
+
+fn log_divergence(cell: Cell, divergence: Divergence, ruled_out: [Entry]) {
+  logging.info("diverged", [
+    ("warmup", "{cell.warmup}"),
+    ("peak", "{cell.peak}"),
+    ("step", "{divergence.step}"),
+    ("loss", "{divergence.loss}"),
+  ])
+
+  for entry in ruled_out {
+    logging.info("ruled out", [
+      ("warmup", "{entry.cell.warmup}"),
+      ("peak", "{entry.cell.peak}"),
+      ("status", "{entry.status.label()}"),
+    ])
+  }
+}

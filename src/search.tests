@@ -1,0 +1,78 @@
+import sim { always }
+import system { FakeLog }
+import ./samples { parabola, train_alone }
+
+with Log = FakeLog.new()
+
+// With four steps, 1.5 diverges unless its warmup takes all four, and 3 always does.
+fn small_grid() -> Board { Board([0, 2, 4], [0.5, 1.5, 3.0]) }
+
+fn labels(grid: Board) -> Text { grid.entries.map(entry => entry.status.label()).join(" ") }
+
+test "one job runs no cell that an earlier one rules out" {
+  expect labels(search(parabola(4), small_grid(), 1))
+    == "stable stable stable stable diverged@4 inferred diverged@3 inferred inferred"
+}
+
+test "each divergence is logged with the cells that it rules out" {
+  _ = search(parabola(4), Board([0, 2], [1.5, 3.0]), 1)
+  expect Log.lines == [
+    "info: diverged warmup=2 peak=1.5 step=4 loss=16",
+    `info: ruled out warmup=0 peak=1.5 status="inferred"`,
+    `info: ruled out warmup=2 peak=3 status="inferred"`,
+    `info: ruled out warmup=0 peak=3 status="inferred"`,
+  ]
+}
+
+fn has_divergence_above(entries: [Entry], cell: Cell) -> Bool {
+  entries.any(
+    other => other.status is :diverged(_)
+      and other.cell.peak <= cell.peak
+      and other.cell.warmup >= cell.warmup
+  )
+}
+
+fn no_dominated_cell_runs() -> Bool {
+  entries = Cells.snapshot().entries
+  entries.all(
+    entry => entry.status is not :running or not has_divergence_above(entries, entry.cell)
+  )
+}
+
+test "no cell runs after a divergence dominates it" with Cells = small_grid() {
+  setup = parabola(4)
+  always(no_dominated_cell_runs, () => simulate(only: [], () => train_all(setup, each(2, 4, 9))))
+
+  grid = Cells.snapshot()
+  expect [0, 2, 4].map(warmup => grid.highest_stable_peak(warmup)) == [0.5, 0.5, 1.5]
+  for entry in grid.entries {
+    expect match entry.status {
+      :waiting | :running => false
+      :finished => train_alone(setup, entry.cell) == :finished
+      :diverged(divergence) => train_alone(setup, entry.cell) == :diverged(divergence)
+      :ruled_out(_) => has_divergence_above(grid.entries, entry.cell)
+    }
+  }
+
+  // Each unstable cell is logged once.
+  expect Log.lines.size == 5
+}
+
+test "a run that's cut short takes no step, and records nothing"
+    with Cells = Board([0], [1.5, 3.0]) {
+  (low, low_cell) = Cells.start_next() else panic("there are two cells")
+  (high, high_cell) = Cells.start_next() else panic("there are two cells")
+  train(parabola(4), low, low_cell)
+
+  asked = Cells.is_running.calls.size
+  train(parabola(4), high, high_cell)
+  expect Cells.is_running.calls.size == asked + 1
+
+  // It may have been in the middle of a step that diverged.
+  record_divergence(high, high_cell, Divergence { step: 1, loss: 25.0 })
+  expect labels(Cells.snapshot()) == "diverged@2 cut-short"
+  expect Log.lines == [
+    "info: diverged warmup=0 peak=1.5 step=2 loss=16",
+    `info: ruled out warmup=0 peak=3 status="cut-short"`,
+  ]
+}
