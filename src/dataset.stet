@@ -1,5 +1,6 @@
 // Reads the examples to train on, from CSV.
 import csv
+import system
 
 pub type Width = Int where it >= 1
 
@@ -8,6 +9,7 @@ pub type Dataset { pub readonly width: Width, pub readonly numbers: List<F64> }
   claim @numbers.size > 0
 
 pub type Problem =
+  | not_csv(csv.ParseError)
   | no_examples
   | wrong_width(line: Int, found: Int, expected: Int)
   | not_a_number(line: Int, column: Int)
@@ -15,6 +17,7 @@ pub type Problem =
 Problem is Shown {
   fn text(self) -> LogLine {
     match self {
+      :not_csv(e) => "line {e.line}: {system.unquoted_line("{e.kind.message()}")}"
       :no_examples => "there are no examples"
       :wrong_width(line, found, expected) =>
         "line {line}: the shape needs {expected} columns, but there are {found}"
@@ -26,7 +29,7 @@ Problem is Shown {
 // Every row needs `width` columns. The first may be a header.
 pub fn parse(text: Str, width: Width) -> Dataset {
   var reader = csv.reader(text, ','), numbers = List<F64>(), is_first_row = true
-  while reader.next() {
+  while next_row(edit reader) {
     if reader.row.size != width {
       fail Problem.wrong_width(reader.line, reader.row.size, width)
     }
@@ -39,6 +42,10 @@ pub fn parse(text: Str, width: Width) -> Dataset {
 
   if numbers.is_empty() { fail Problem.no_examples }
   Dataset { width, numbers }
+}
+
+fn next_row(edit reader: csv.Reader) -> Bool {
+  reader.next() catch e { fail Problem.not_csv(e) }
 }
 
 // A row that has even one number is an example, so that a typo in it is reported and not skipped.

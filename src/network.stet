@@ -5,7 +5,7 @@ import random
 import ./dataset { Dataset, Width }
 
 // The width of each layer, from the inputs to the outputs.
-pub type Shape { widths: List<Width> } where widths.size >= 2
+pub type Shape { pub readonly widths: List<Width> } where widths.size >= 2
 
 // Returns none if there are too few layers, or more weights than a list can hold.
 pub fn Shape.of(widths: [Width]) -> Shape? {

@@ -3,7 +3,13 @@ import ./network { Network, Shape }
 import ./schedule { Cell, Step }
 import ./training { Growth, Outcome, Run, Setup }
 
-pub fn setup_for(csv: Str, widths: [dataset.Width], seed: Int, steps: Step, max_growth: Growth) -> Setup? {
+pub fn setup_for(
+  csv: Str,
+  widths: [dataset.Width],
+  seed: Int,
+  steps: Step,
+  max_growth: Growth,
+) -> Setup? {
   shape = Shape.of(widths) else panic("that's a shape")
   examples = dataset.parse(csv, shape.example_width())
   Setup.of(examples, Network.new(shape, seed), steps, max_growth)

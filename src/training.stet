@@ -4,7 +4,7 @@ import ./network { Measurement, Network }
 import ./schedule { Cell, Step }
 
 // How many times its starting value the loss may reach.
-pub type Growth = F64 where it >= 1.0 and it.is_finite()
+pub type Growth = F64 where it >= 1.0 and it.is_finite(), "must be at least 1"
 
 // What all runs share. They start from the same weights, so only their rates differ.
 pub type Setup {

@@ -1,0 +1,77 @@
+// The command line.
+import cli
+import ./dataset { Width }
+import ./network { Shape }
+import ./schedule { Peak, Step, Warmup }
+import ./search { Jobs }
+import ./training { Growth }
+
+// Finds the highest stable peak learning rate for each warmup length.
+pub data Options {
+  dataset: cli.File,          // a CSV file, with each example's inputs and then its targets
+  layers: Layers,             // the width of each layer, from inputs to outputs, as in 2,16,1
+  seed: Int,                  // picks the starting weights, which all runs share
+  steps: Step,                // how many steps each run takes
+  warmups: Warmups,           // the warmup lengths to try, in steps, as in 0,10,100
+  peaks: Peaks,               // the peak rates to try, as in 0.01,0.1,1
+  max_growth: Growth = 10.0,  // a run diverges if its loss passes this multiple of its start
+  jobs: Jobs?,                // how many runs go at once (one for each core, unless you say)
+}
+  where warmups.items.all(warmup => warmup <= steps),
+    "a warmup is longer than --steps, so it would never reach its peak"
+
+pub Options is cli.Cli {
+  dataset as "DATASET",
+  layers as "--shape WIDTHS",
+  warmups as "--warmups LIST",
+  peaks as "--peaks LIST",
+  max_growth as "--max-growth MULTIPLE"
+}
+
+pub data Warmups { items: List<Warmup> }
+pub data Peaks { items: List<Peak> }
+
+Warmups is Shown {
+  fn text(self) -> Text { show_list(@items) }
+}
+
+Warmups is FromText {
+  misfit = "must be whole numbers of 0 or more, with commas between them"
+  fn read(text: Str) -> Warmups? {
+    Warmups { items: try parse_list(text, item => Warmup.of(try item.to_int())) }
+  }
+}
+
+Peaks is Shown {
+  fn text(self) -> Text { show_list(@items) }
+}
+
+Peaks is FromText {
+  misfit = "must be numbers above 0, with commas between them"
+  fn read(text: Str) -> Peaks? {
+    Peaks { items: try parse_list(text, item => Peak.of(try item.to_float())) }
+  }
+}
+
+pub data Layers { shape: Shape }
+
+Layers is Shown {
+  fn text(self) -> Text { show_list(@shape.widths) }
+}
+
+Layers is FromText {
+  misfit = "must be two or more widths of at least 1, with commas between them, that fit in memory"
+  fn read(text: Str) -> Layers? {
+    widths = try parse_list(text, item => Width.of(try item.to_int()))
+    Layers { shape: try Shape.of(widths) }
+  }
+}
+
+// Returns none if any item is wrong or empty.
+fn parse_list<T: Owned>(text: Str, parse_item: fn(Str) -> T?) -> List<T>? {
+  var items = List<T>()
+  for item in text.split(',') { items.push(try parse_item(item.trim())) }
+  items
+}
+
+fn show_list<T: Shown>(items: [T]) -> Text { items.map(item => "{item}").join(",") }
