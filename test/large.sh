@@ -1,0 +1,39 @@
+#!/bin/sh
+# Runs the built program, $PROGRAM, on a large grid and on a large dataset.
+set -eu
+
+# On this example a step multiplies the loss, which starts at 1, by (1 - 2 * rate)^2. So awk can
+# work out all 10,000 cells without training anything.
+echo 0,1 > parabola.csv
+warmups=$(awk 'BEGIN { for (w = 0; w < 100; w++) printf "%s%d", w ? "," : "", w }')
+peaks=$(awk 'BEGIN { for (p = 1; p <= 100; p++) printf "%s%s", (p > 1) ? "," : "", p / 32 }')
+"$PROGRAM" parabola.csv --shape 1,1 --seed 1 --steps 100 --warmups "$warmups" --peaks "$peaks" \
+  --jobs 4 > out 2> err
+
+awk '
+  function diverges(warmup, peak,  step, bias, rate) {
+    bias = 0
+    for (step = 1; step <= 100; step++) {
+      rate = step < warmup ? peak * (step / warmup) : peak
+      bias -= rate * 2 * (bias - 1)
+      if ((bias - 1) * (bias - 1) > 10) return 1
+    }
+    return 0
+  }
+  BEGIN {
+    top = 100
+    for (warmup = 99; warmup >= 0; warmup--) {
+      for (p = 1; p <= top; p++) if (diverges(warmup, p / 32)) top = p - 1
+      highest[warmup] = top / 32
+    }
+    for (warmup = 0; warmup < 100; warmup++) print warmup, highest[warmup]
+  }' > expected
+awk 'NR > 1 && NR <= 101 { print $1, $2 }' out | diff expected -
+
+# Every cell that isn't stable has one line in the log.
+unstable=$(awk 'NR > 1 && NR <= 101 { for (i = 3; i <= NF; i++) n += $i != "stable" } END { print n }' out)
+[ "$(wc -l < err)" -eq "$unstable" ] || { echo "expected $unstable lines in the log"; exit 1; }
+
+awk 'BEGIN { for (i = 0; i < 200000; i++) print sin(i) "," cos(3 * i) "," sin(i) * cos(3 * i) }' > large.csv
+"$PROGRAM" large.csv --shape 2,16,1 --seed 1 --steps 10 --warmups 0,10 --peaks 0.01,50 > out 2> err
+[ "$(awk 'NR == 2 || NR == 3 { printf "%s ", $2 }' out)" = '0.01 0.01 ' ] || { cat out; exit 1; }
