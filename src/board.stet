@@ -101,6 +101,9 @@ pub fn Board.is_running(self, id: Id) -> Bool { @entries[id].status is :running 
 
 // A cell that was cut short during its last step stays cut short.
 pub fn Board.finish(edit self, id: Id) {
+  require id < @entries.size
+
+  claim if (old @entries)[id].status is :running { @entries[id].status is :finished }
   claim every other, entry in @entries {
     if other != id { identical(entry, (old @entries)[other]) }
   }

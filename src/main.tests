@@ -14,6 +14,8 @@ fn with_tool(scene: fn()) {
       ("xor.csv", exclusive_or),
       ("huge.csv", "0,1e200\n"),
       ("quote.csv", "0,\"1\n"),
+      ("empty.csv", "x,y\n"),
+      ("typo.csv", "0,1\n2,3o\n"),
     ],
     scene,
   )
@@ -102,6 +104,8 @@ test "a dataset that can't be trained on is refused" with scenarios {
     ("missing.csv", `"missing.csv": no such file or folder`),
     ("xor.csv", "xor.csv: line 1: the shape needs 2 columns, but there are 3"),
     ("quote.csv", "quote.csv: line 1: a quote isn't closed"),
+    ("empty.csv", "empty.csv: there are no examples"),
+    ("typo.csv", "typo.csv: line 2: column 2 isn't a finite number"),
     ("huge.csv", "the loss isn't finite even before training, so scale the dataset down"),
   )
   with_tool(() => {

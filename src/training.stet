@@ -27,8 +27,6 @@ pub fn Setup.of(
   Setup { examples, network, start, steps, max_growth }
 }
 
-pub fn Setup.starting_loss(self) -> F64 { @start.loss }
-
 pub data Divergence { step: Step, loss: F64 }
 pub type Outcome = finished | diverged(Divergence)
 

@@ -22,3 +22,9 @@ done
 code=0
 "$PROGRAM" missing.csv --shape 1,1 --seed 1 --steps 1 --warmups 0 --peaks 1 2> err || code=$?
 expect_same $code 2
+
+if [ -w /dev/full ]; then
+  code=0
+  "$PROGRAM" xor.csv --shape 2,1 --seed 1 --steps 1 --warmups 0 --peaks 0.1 > /dev/full 2> err || code=$?
+  expect_same $code 3
+fi
