@@ -11,3 +11,14 @@
 4. The rate at any step lies between zero and the peak, and reaches the peak exactly at the warmup's last step.
 5. I'm never told that a peak is stable when a peak no higher diverged with a warmup no shorter.
 6. The same command gives me the same highest stable peaks, however many runs go at once and whichever ends first.
+
+## Other rules
+- A warmup longer than the step budget is refused, since its run would never reach the peak.
+- Steps count from 1, so warmups of 0 and 1 both start at the peak.
+- The starting loss is measured before the first step. If it isn't finite, the dataset is refused.
+- A loss of exactly the multiple hasn't diverged. The multiple is at least 1.
+- Warmups and peaks may come in any order, and repeats are dropped.
+- Low peaks start first, and long warmups first among those. So with one job, nothing is cut short or overruled.
+- A run that's ruled out during a step stays `cut-short`, even if that step ends it.
+- The dataset isn't scaled or shuffled. Its first row is a header only if none of its cells is a number.
+- Nothing but memory limits the shape. One that's too large ends the program with code 102, or with 2 if its weights can't even be counted.
