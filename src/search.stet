@@ -19,6 +19,14 @@ pub fn search(setup: Setup, take grid: Board, jobs: Jobs) -> Board {
 }
 
 fn train_all(setup: Setup, jobs: Jobs) {
+  // Each run trains the cell that the board handed out, and nothing else settles a cell.
+  claim before train(_, id, cell) {
+    any Cells.start_next returned started { identical(started, some((id, cell))) }
+  }
+
+  claim never uses Cells.finish except [train]
+  claim never uses Cells.record_divergence except [train]
+
   cores.each(jobs, _ => {
     while Cells.start_next() is some((id, cell)) { train(setup, id, cell) }
   })

@@ -61,6 +61,7 @@ pub fn Run.step(edit self) -> Outcome? {
   claim @steps_taken == old @steps_taken + 1 and @cell == old @cell
   claim Network.descend.calls.size == 1
   claim before Network.descend(_, _, rate) { rate == (old @cell).rate_at(old @steps_taken + 1) }
+  claim before Network.measure(_, _) { Network.descend called }
   claim last Network.measure returned latest and identical(latest.loss, @measurement.loss)
   claim (@outcome is some(:diverged(_)))
     == (not @measurement.loss.is_finite()
