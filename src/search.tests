@@ -39,9 +39,26 @@ fn no_dominated_cell_runs() -> Bool {
   )
 }
 
+// What the board answered each time that this cell's run asked whether to go on.
+fn clearances(id: Id) -> List<Bool> {
+  Cells.is_running.calls.filter(call => call.args.id == id).filter_map(call => call.result)
+}
+
 test "no cell runs after a divergence dominates it" with Cells = small_grid() {
   setup = parabola(4)
-  always(no_dominated_cell_runs, () => simulate(only: [], () => train_all(setup, each(2, 4, 9))))
+  jobs = each(2, 4, 9)
+  always(no_dominated_cell_runs, () => simulate(only: [], () => train_all(setup, jobs)))
+
+  // Each job goes on until it's told that no cell is waiting.
+  expect Cells.start_next.calls.count(call => call.result is some(none)) == jobs
+
+  // If runs never overlapped, `always` would have nothing to catch. Cell 5 diverges at its second
+  // step, so these are the answers that it gets if it's stopped after its first.
+  sim.need_for_release(
+    "an order of threads that stops a run between its steps",
+    "No simulated order with {jobs} jobs stopped a run between its steps.",
+    unless: clearances(5) == [true, false],
+  )
 
   grid = Cells.snapshot()
   expect [0, 2, 4].map(warmup => grid.highest_stable_peak(warmup)) == [0.5, 0.5, 1.5]
@@ -75,4 +92,37 @@ test "a run that's cut short takes no step, and records nothing"
     "info: diverged warmup=0 peak=1.5 step=2 loss=16",
     `info: ruled out warmup=0 peak=3 status="cut-short"`,
   ]
+}
+
+// Stands in for another thread, whose run of cell 0 diverges once the board has cleared
+// `steps_left` more steps.
+locked type Rival { grid: Board, steps_left: Int }
+
+Rival is Cells {
+  fn is_running(edit self, id: Id) -> Bool {
+    if @steps_left == 0 {
+      _ = @grid.record_divergence(0, Divergence { step: 1, loss: 99.0 })
+    }
+
+    @steps_left -= 1
+    @grid.is_running(id)
+  }
+
+  fn record_divergence(edit self, id: Id, divergence: Divergence) -> List<Entry> {
+    @grid.record_divergence(id, divergence)
+  }
+
+  fn start_next(edit self) -> (Id, Cell)? { @grid.start_next() }
+  fn finish(edit self, id: Id) { @grid.finish(id) }
+  fn snapshot(self) -> Board { @grid }
+}
+
+test "a run is stopped before whichever step follows the divergence" {
+  steps_taken = each(0..10)
+  with Cells = Rival { grid: Board([0], [0.25, 0.5]), steps_left: steps_taken } {
+    _ = Cells.start_next()
+    always(no_dominated_cell_runs, () => train_all(parabola(10), 1))
+    expect labels(Cells.snapshot()) == "diverged@1 cut-short"
+    expect clearances(1) == List.filled(steps_taken, true) + [false]
+  }
 }
