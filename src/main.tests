@@ -59,6 +59,19 @@ test "it prints the table, and logs the divergences" with scenarios {
   })
 }
 
+// One step at these peaks multiplies the loss by 9.9999996 and by 10.0000009.
+test "a run diverges above ten times its starting loss, unless another multiple is given"
+    with scenarios {
+  (option, expected) =
+    each(("", "2.0811388"), ("--max-growth 9.99", "none"), ("--max-growth 10.01", "2.0811389"))
+  with_tool(() => {
+    result = run_command(
+      "parabola.csv --shape 1,1 --seed 1 --steps 1 --warmups 0 --peaks 2.0811388,2.0811389 {option}"
+    )
+    expect answers(result.stdout) == [expected]
+  })
+}
+
 // The slow way: train every cell, and then take the peaks that have no divergence at or below them.
 fn answers_from_every_run(seed: Int) -> List<Text> {
   setup = setup_for(exclusive_or, [2, 3, 1], seed, 30, 2.0) else panic("the loss is finite")

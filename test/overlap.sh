@@ -4,19 +4,24 @@
 set -eu
 
 # Copies of the examples don't change the training, but they make a step take long enough that the
-# second thread has started well before the first run ends.
-awk 'BEGIN { for (i = 0; i < 50000; i++) printf "0,0,0\n0,1,1\n1,0,1\n1,1,0\n" }' > xor.csv
+# other threads have started well before the first run ends.
+awk 'BEGIN { for (i = 0; i < 20000; i++) printf "0,0,0\n0,1,1\n1,0,1\n1,1,0\n" }' > xor.csv
 
-# With this seed, 0.3 diverges at step 84. 0.4 would go on for years, so the program only ends if
-# that run is skipped or stopped.
+# With this seed, 0.3 diverges at step 84. The other peaks would go on for years, so the program only
+# ends if they're skipped or stopped, and each job but the first leaves one of them cut short.
 expect_marks() {
-  expected=$1
-  shift
-  timeout 120 "$PROGRAM" xor.csv --shape 2,3,1 --seed 39 --steps 1000000000000 --warmups 0 \
-    --peaks 0.3,0.4 --max-growth 2 "$@" > out 2> err || { echo "it exited with $?"; exit 1; }
-  marks=$(awk 'NR == 2 { print $3, $4 }' out)
+  expected="diverged@84 $1"
+  cores=$2
+  shift 2
+  STET_CORES=$cores timeout 120 "$PROGRAM" xor.csv --shape 2,3,1 --seed 39 --steps 1000000000000 \
+    --warmups 0 --peaks 0.3,0.4,0.4001,0.4002 --max-growth 2 "$@" > out 2> err \
+    || { echo "it exited with $?"; exit 1; }
+  marks=$(awk 'NR == 2 { print $3, $4, $5, $6 }' out)
   [ "$marks" = "$expected" ] || { echo "expected '$expected', but got '$marks'"; exit 1; }
 }
 
-expect_marks 'diverged@84 inferred' --jobs 1
-expect_marks 'diverged@84 cut-short' --jobs 2
+# There's one job for each core, unless --jobs says otherwise.
+expect_marks 'inferred inferred inferred' 1
+expect_marks 'cut-short cut-short inferred' 3
+expect_marks 'inferred inferred inferred' 3 --jobs 1
+expect_marks 'cut-short inferred inferred' 1 --jobs 2
