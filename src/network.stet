@@ -72,10 +72,24 @@ pub fn Network.measure(self, examples: Dataset) -> Measurement {
 
 // Takes one step of gradient descent.
 pub fn Network.descend(edit self, measurement: Measurement, rate: F64) {
+  require measurement.gradient.size == @layers.size
+
+  // Every weight and bias moves down its own slope, by the rate.
+  claim @layers.size == (old @layers).size
+  claim every at, slopes in measurement.gradient {
+    is_scaled_sum(@layers[at].weights, (old @layers)[at].weights, slopes.weights, -rate)
+      and is_scaled_sum(@layers[at].biases, (old @layers)[at].biases, slopes.biases, -rate)
+  }
+
   for at, slopes in measurement.gradient {
     add_scaled(edit @layers[at].weights, slopes.weights, -rate)
     add_scaled(edit @layers[at].biases, slopes.biases, -rate)
   }
+}
+
+spec fn is_scaled_sum(sums: [F64], starts: [F64], terms: [F64], scale: F64) -> Bool {
+  sums.size == starts.size == terms.size
+    and every at, sum in sums { identical(sum, starts[at] + scale * terms[at]) }
 }
 
 fn Layer.zeros(input_count: Width, unit_count: Int) -> Layer {
@@ -110,6 +124,8 @@ fn Layer.add_slopes(edit self, inputs: [F64], slopes: [F64]) {
 
 fn add_scaled(edit totals: [F64], terms: [F64], scale: F64) {
   require totals.size == terms.size
+
+  claim is_scaled_sum(totals, old totals, terms, scale)
 
   for at, term in terms { totals[at] += scale * term }
 }

@@ -33,6 +33,9 @@ fn train_all(setup: Setup, jobs: Jobs) {
 }
 
 fn train(setup: Setup, id: Id, cell: Cell) {
+  // There's one run, which starts from the weights that all runs share.
+  claim before Run.new(shared_setup, _) { identical(shared_setup, setup) and Run.new never called }
+
   // The board is asked again before every step.
   claim before Run.step(run) {
     identical(run.cell, cell)

@@ -14,6 +14,9 @@ pub type Setup {
   pub readonly steps: Step,
   pub readonly max_growth: Growth,
 }
+  // The starting loss is that of the starting weights.
+  claim identical(@start, @network.measure(@examples))
+  claim @start.loss.is_finite()
 
 // Returns none if the loss isn't finite to begin with, since no rate would be to blame for that.
 pub fn Setup.of(
@@ -22,6 +25,14 @@ pub fn Setup.of(
   steps: Step,
   max_growth: Growth,
 ) -> Setup? {
+  claim (result is not none) == network.measure(examples).loss.is_finite()
+  claim if result is some(setup) {
+    identical(setup.examples, examples)
+      and identical(setup.network, network)
+      and setup.steps == steps
+      and setup.max_growth == max_growth
+  }
+
   start = network.measure(examples)
   if not start.loss.is_finite() { return none }
   Setup { examples, network, start, steps, max_growth }
@@ -34,10 +45,11 @@ pub type Run {
   setup: read Setup,
   pub readonly cell: Cell,
   network: Network,
-  measurement: Measurement,  // This is always of the network's current weights.
+  measurement: Measurement,
   steps_taken: Int = 0,
   outcome: Outcome? = none,
 }
+  claim identical(@measurement, @network.measure(@setup.examples))
   claim if @outcome is none { 0 <= @steps_taken < @setup.steps }
   claim if @outcome is some(:finished) { @steps_taken == @setup.steps }
 
@@ -48,6 +60,7 @@ pub type Run {
 
 pub fn Run.new(setup: Setup, cell: Cell) -> Run {
   claim result.cell == cell and result.steps_taken == 0 and result.outcome is none
+  claim identical(result.setup, setup) and identical(result.network, setup.network)
 
   Run { setup, cell, network: setup.network, measurement: setup.start }
 }
@@ -61,6 +74,16 @@ pub fn Run.step(edit self) -> Outcome? {
   claim @steps_taken == old @steps_taken + 1 and @cell == old @cell
   claim Network.descend.calls.size == 1
   claim before Network.descend(_, _, rate) { rate == (old @cell).rate_at(old @steps_taken + 1) }
+  claim before Network.descend(weights, slopes, _) {
+    identical(weights, old @network) and identical(slopes, weights.measure((old @setup).examples))
+  }
+
+  claim every Network.descend(moved, _, _) returned _ { identical(@network, moved) }
+  claim identical(@setup, old @setup)
+  claim if @outcome is some(:diverged(divergence)) {
+    divergence.step == @steps_taken and identical(divergence.loss, @measurement.loss)
+  }
+
   claim before Network.measure(_, _) { Network.descend called }
   claim last Network.measure returned latest and identical(latest.loss, @measurement.loss)
   claim (@outcome is some(:diverged(_)))
