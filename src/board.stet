@@ -29,6 +29,11 @@ pub type Board { pub readonly entries: List<Entry>, next: Size = 0 }
   claim @next <= @entries.size
   claim every id in 0..@next { @entries[id].status is not :waiting }
 
+  // No cell is on the board twice.
+  claim every later in 0..@entries.size {
+    every earlier in 0..later { starts_before(@entries[earlier].cell, @entries[later].cell) }
+  }
+
   // Only a recorded divergence rules a cell out.
   claim every entry in @entries {
     if entry.status is :ruled_out(_) { is_dominated(entry.cell, @entries) }
@@ -58,6 +63,10 @@ pub spec fn is_dominated(cell: Cell, entries: [Entry]) -> Bool {
   }
 }
 
+spec fn starts_before(a: Cell, b: Cell) -> Bool {
+  a.peak < b.peak or (a.peak == b.peak and a.warmup > b.warmup)
+}
+
 fn dominates(diverged: Cell, cell: Cell) -> Bool {
   diverged.peak <= cell.peak and diverged.warmup >= cell.warmup
 }
@@ -67,9 +76,34 @@ fn dominates(diverged: Cell, cell: Cell) -> Bool {
 pub fn Board.new(warmups: [Warmup], peaks: [Peak]) -> Board {
   claim every entry in result.entries { entry.status is :waiting }
 
+  // It holds each cell that was asked for, and no other.
+  claim every warmup in warmups {
+    every peak in peaks {
+      result.entries.any(entry => entry.cell == Cell { warmup, peak })
+    }
+  }
+
+  claim every entry in result.entries {
+    warmups.has(entry.cell.warmup) and peaks.has(entry.cell.peak)
+  }
+
   var cells = peaks.flat_map(peak => warmups.map(warmup => Cell { warmup, peak }))
+  prove every cell in cells { warmups.has(cell.warmup) and peaks.has(cell.peak) }
+  prove every warmup in warmups {
+    every peak in peaks { cells.has(Cell { warmup, peak }) }
+  }
+
+  spec asked = cells
   cells.sort_by(cell => (cell.peak, -cell.warmup))
+  prove every cell in asked { cells.has(cell) }
+  prove every cell in cells { warmups.has(cell.warmup) and peaks.has(cell.peak) }
   cells.dedup()
+  prove every cell in asked { cells.has(cell) }
+  prove every cell in cells { warmups.has(cell.warmup) and peaks.has(cell.peak) }
+  prove every warmup in warmups {
+    every peak in peaks { cells.has(Cell { warmup, peak }) }
+  }
+
   Board { entries: cells.map(cell => Entry { cell, status: :waiting }) }
 }
 
