@@ -55,6 +55,20 @@ pub type Board { pub readonly entries: List<Entry>, next: Size = 0 }
     }
   }
 
+  // The marks say truly how far each run got, and a settled cell never runs again.
+  claim every method {
+    every id, entry in @entries { may_become((old @entries)[id].status, entry.status) }
+  }
+
+spec fn may_become(earlier: Status, later: Status) -> Bool {
+  identical(later, earlier) or match earlier {
+    :waiting => later is :running | :ruled_out(:inferred)
+    :running => later is :finished | :diverged(_) | :ruled_out(:cut_short)
+    :finished => later is :ruled_out(:overruled)
+    :diverged(_) | :ruled_out(_) => false
+  }
+}
+
 pub spec fn is_dominated(cell: Cell, entries: [Entry]) -> Bool {
   any other in entries {
     other.status is :diverged(_)
@@ -117,6 +131,10 @@ pub fn Board.start_next(edit self) -> (Id, Cell)? {
       and identical(@entries[id].cell, cell)
   }
 
+  claim every other, entry in @entries {
+    identical(entry, (old @entries)[other]) or (result is some((id, _)) and id == other)
+  }
+
   while @next < @entries.size {
     id = @next
     @next += 1
@@ -129,9 +147,22 @@ pub fn Board.start_next(edit self) -> (Id, Cell)? {
   none
 }
 
-pub fn Board.snapshot(self) -> Board { self }
+pub fn Board.snapshot(self) -> Board {
+  claim identical(result, self)
 
-pub fn Board.is_running(self, id: Id) -> Bool { @entries[id].status is :running }
+  self
+}
+
+pub fn Board.is_running(self, id: Id) -> Bool {
+  require id < @entries.size
+
+  claim result == (@entries[id].status is :running)
+
+  // A run is never cleared for a step once a divergence dominates it.
+  claim if is_dominated(@entries[id].cell, @entries) { not result }
+
+  @entries[id].status is :running
+}
 
 // A cell that was cut short during its last step stays cut short.
 pub fn Board.finish(edit self, id: Id) {
@@ -149,7 +180,24 @@ pub fn Board.finish(edit self, id: Id) {
 pub fn Board.record_divergence(edit self, id: Id, divergence: Divergence) -> List<Entry> {
   require id < @entries.size, @entries[id].status is :running
 
-  claim @entries[id].status is :diverged(_)
+  // It records this divergence, and makes up no other.
+  claim @entries[id].status is :diverged(recorded) and identical(recorded, divergence)
+  claim every other, entry in @entries {
+    if other != id and entry.status is :diverged(_) { identical(entry, (old @entries)[other]) }
+  }
+
+  // The log is written from the result.
+  claim every entry in result {
+    entry.status is :ruled_out(_) and any other, now in @entries {
+      identical(now, entry) and (old @entries)[other].status is not :ruled_out(_)
+    }
+  }
+
+  claim every other, entry in @entries {
+    if entry.status is :ruled_out(_) and (old @entries)[other].status is not :ruled_out(_) {
+      result.any(listed => identical(listed, entry))
+    }
+  }
 
   diverged = @entries[id].cell
   @entries[id].status = :diverged(divergence)
