@@ -164,6 +164,10 @@ pub fn Board.is_running(self, id: Id) -> Bool {
   @entries[id].status is :running
 }
 
+pub fn Board.is_settled(self) -> Bool {
+  @entries.all(entry => entry.status is not :waiting | :running)
+}
+
 // A cell that was cut short during its last step stays cut short.
 pub fn Board.finish(edit self, id: Id) {
   require id < @entries.size

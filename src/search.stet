@@ -12,24 +12,47 @@ locked port Cells = Board { start_next, is_running, finish, record_divergence, s
 
 // Returns the board once every cell is settled.
 pub fn search(setup: Setup, take grid: Board, jobs: Jobs) -> Board {
-  with Cells = grid {
+  claim every entry in result.entries { entry.status is not :waiting | :running }
+
+  settled = with Cells = grid {
     train_all(setup, jobs)
     Cells.snapshot()
   }
+
+  // A proof can't follow the board from one thread to another, so this is checked here. A cell that
+  // was left out could hide a divergence, and make a higher peak look stable.
+  if not settled.is_settled() {
+    panic("every job ended, but a cell is still waiting or running")
+  }
+
+  settled
 }
 
 fn train_all(setup: Setup, jobs: Jobs) {
-  // Each run trains the cell that the board handed out, and nothing else settles a cell.
-  claim before train(_, id, cell) {
-    any Cells.start_next returned started { identical(started, some((id, cell))) }
-  }
+  claim train_waiting.calls.size == jobs
 
+  // Nothing but a cell's run settles it.
+  claim never uses Cells.start_next except [train_waiting]
+  claim never uses train except [train_waiting]
   claim never uses Cells.finish except [train]
   claim never uses Cells.record_divergence except [train]
 
-  cores.each(jobs, _ => {
-    while Cells.start_next() is some((id, cell)) { train(setup, id, cell) }
-  })
+  // Each run trains the cell that the board handed out.
+  claim before train(trained_setup, id, cell) {
+    identical(trained_setup, setup)
+      and any Cells.start_next returned started { identical(started, some((id, cell))) }
+  }
+
+  cores.each(jobs, _ => train_waiting(setup))
+}
+
+// This is one job's work.
+fn train_waiting(setup: Setup) {
+  // It trains every cell that it starts, and only stops when none is waiting.
+  claim after Cells.start_next returned some((started, _)) { train(id: started) returned _ }
+  claim last Cells.start_next returned none
+
+  while Cells.start_next() is some((id, cell)) { train(setup, id, cell) }
 }
 
 fn train(setup: Setup, id: Id, cell: Cell) {
@@ -48,9 +71,21 @@ fn train(setup: Setup, id: Id, cell: Cell) {
     diverged == id and last Run.step returned some(:diverged(_))
   }
 
+  claim before Cells.record_divergence(diverged, divergence) {
+    diverged == id
+      and last Cells.is_running(id) returned true
+      and last Run.step returned outcome
+      and identical(outcome, some(:diverged(divergence)))
+  }
+
   claim before Cells.finish(finished) {
     finished == id and Run.step.calls.size == setup.steps and last Run.step returned some(:finished)
   }
+
+  // It never leaves its cell running.
+  claim Cells.finish(id) called
+    or Cells.record_divergence(id) called
+    or last Cells.is_running(id) returned false
 
   var run = Run(setup, cell)
   while Cells.is_running(id) {

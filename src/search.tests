@@ -14,6 +14,33 @@ test "one job runs no cell that an earlier one rules out" {
     == "stable stable stable stable diverged@4 inferred diverged@3 inferred inferred"
 }
 
+type Count = Int where 0 <= it <= 4
+type Counts = List<Count> where it.size <= 4
+
+// The lists may be empty, unsorted or repeat themselves, and there may be more jobs than cells.
+test "a search settles its grid, with the same stable cells as training each one" (
+  warmups: Counts,
+  heights: Counts,
+  extra_jobs: Count,
+) {
+  setup = parabola(4)
+  grid = Board(warmups.map(warmup => warmup), heights.map(height => 0.75 + F64(height) * 0.25))
+  cells = grid.entries.map(entry => entry.cell)
+  diverging = cells.filter(cell => train_alone(setup, cell) != :finished)
+
+  settled = simulate(only: [], () => search(setup, grid, 1 + extra_jobs))
+  expect settled.entries.map(entry => entry.cell) == cells
+  for entry in settled.entries {
+    is_unstable =
+      diverging.any(cell => cell.peak <= entry.cell.peak and cell.warmup >= entry.cell.warmup)
+    expect if is_unstable {
+      entry.status is :diverged(_) | :ruled_out(_)
+    } else {
+      entry.status is :finished
+    }
+  }
+}
+
 test "each divergence is logged with the cells that it rules out" {
   _ = search(parabola(4), Board([0, 2], [1.5, 3.0]), 1)
   expect Log.lines == [
