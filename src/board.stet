@@ -255,3 +255,22 @@ pub fn Board.highest_stable_peak(self, warmup: Warmup) -> Peak? {
 
   highest
 }
+
+// Two searches of one grid find the same stable cells, whichever runs ended first. That only needs
+// a cell's training to end the same way in both, if both let it end.
+pub proof fn order_is_ignored(a: Board, b: Board) {
+  require a.is_settled(), b.is_settled(), a.entries.size == b.entries.size
+  require every id, entry in a.entries {
+    entry.cell == b.entries[id].cell
+      and not (entry.status is :finished and b.entries[id].status is :diverged(_))
+      and not (entry.status is :diverged(_) and b.entries[id].status is :finished)
+  }
+
+  claim every id, entry in a.entries {
+    (entry.status is :finished) == (b.entries[id].status is :finished)
+  }
+
+  claim every warmup: Warmup {
+    a.highest_stable_peak(warmup) == b.highest_stable_peak(warmup)
+  }
+}
