@@ -8,6 +8,12 @@ pub type Status = waiting | running | finished | diverged(Divergence) | ruled_ou
 pub type Timing = inferred | cut_short | overruled
 
 pub fn Status.label(self) -> Text {
+  claim (result == "stable") == (self is :finished)
+  claim result.starts_with("diverged@") == (self is :diverged(_))
+  claim (result == "inferred") == (self is :ruled_out(:inferred))
+  claim (result == "cut-short") == (self is :ruled_out(:cut_short))
+  claim (result == "overruled") == (self is :ruled_out(:overruled))
+
   match self {
     :waiting => "waiting"
     :running => "running"
@@ -77,7 +83,7 @@ pub spec fn is_dominated(cell: Cell, entries: [Entry]) -> Bool {
   }
 }
 
-spec fn starts_before(a: Cell, b: Cell) -> Bool {
+fn starts_before(a: Cell, b: Cell) -> Bool {
   a.peak < b.peak or (a.peak == b.peak and a.warmup > b.warmup)
 }
 
@@ -224,6 +230,18 @@ table timing_for(status: Status) -> Timing? {
   :finished     => :overruled
   :diverged(_)  => none
   :ruled_out(_) => none
+}
+
+// Returns none if the cell isn't in the grid.
+pub fn Board.status_of(self, cell: Cell) -> Status? {
+  claim (result is not none) == @entries.any(entry => entry.cell == cell)
+  claim every entry in @entries {
+    if entry.cell == cell { identical(result, some(entry.status)) }
+  }
+
+  id = @entries.partition_point(entry => starts_before(entry.cell, cell))
+  entry = try @entries.get(id)
+  if entry.cell == cell { entry.status } else { none }
 }
 
 pub fn Board.highest_stable_peak(self, warmup: Warmup) -> Peak? {

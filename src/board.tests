@@ -10,6 +10,14 @@ test "each cell is on the board once, after all that could rule it out" {
     == ["1/9", "1/0", "2/9", "2/0"]
 }
 
+test "a cell's status is found only if it's in the grid" {
+  var board = Board([1, 9], [1.0, 2.0])
+  _ = board.start()
+  expect board.status_of(Cell { warmup: 9, peak: 1.0 }) == :running
+  expect board.status_of(Cell { warmup: 1, peak: 2.0 }) == :waiting
+  expect board.status_of(Cell { warmup: each(0, 5, 10), peak: each(0.5, 1.0, 2.0, 3.0) }) is none
+}
+
 test "a divergence rules out cells before, during and after their runs" {
   var board = Board([0, 5, 9], [1.0, 2.0])
   ids = List.filled_by(5, _ => board.start())

@@ -1,6 +1,7 @@
 // Lays out a settled board as a table, with a row for each warmup and a column for each peak.
 import unicode
-import ./board { Board }
+import ./board { Board, Entry }
+import ./schedule { Cell, Peak, Warmup }
 
 const legend = """
   stable      ran every step without diverging
@@ -12,19 +13,117 @@ const legend = """
   """
 
 pub fn render(grid: Board) -> Text {
-  entries = grid.entries.sorted_by(entry => (entry.cell.warmup, entry.cell.peak))
-  var rows = List<List<Text>>()
-  for row in entries.chunks_by(entry => entry.cell.warmup) {
-    if rows.is_empty() {
-      titles: List<Text> = ["warmup", "highest stable"]
-      rows.push(titles + row.map(entry => "peak {entry.cell.peak}"))
-    }
+  claim result.starts_with(unicode.format_table(table_of(grid), []))
 
-    warmup = row[0].cell.warmup
-    highest: Text = if grid.highest_stable_peak(warmup) is some(peak) { "{peak}" } else { "none" }
-    answer: List<Text> = ["{warmup}", highest]
-    rows.push(answer + row.map(entry => entry.status.label()))
+  "{unicode.format_table(table_of(grid), [])}\n{legend}"
+}
+
+fn table_of(grid: Board) -> List<List<Text>> {
+  // Every cell is shown.
+  claim every entry in grid.entries {
+    any row in result[1..] {
+      any column in 2..row.size { shows(result[0], row, column, entry) }
+    }
   }
 
-  "{unicode.format_table(rows, [])}\n{legend}"
+  // Every mark is that of the cell which its row and column name.
+  claim every row in result[1..] {
+    every column in 2..row.size {
+      any entry in grid.entries { shows(result[0], row, column, entry) }
+    }
+  }
+
+  // Every answer is for its own row's warmup.
+  claim every row in result[1..] {
+    any entry in grid.entries { answers(row, grid, entry.cell.warmup) }
+  }
+
+  warmups = distinct(grid.entries.map(entry => entry.cell.warmup))
+  peaks = distinct(grid.entries.map(entry => entry.cell.peak))
+  titles = titles_of(peaks)
+  rows = warmups.map(warmup => row_of(grid, warmup, peaks))
+  prove every entry in grid.entries {
+    warmups.has(entry.cell.warmup) and peaks.has(entry.cell.peak)
+  }
+
+  prove every at, warmup in warmups {
+    every column, peak in peaks {
+      every entry in grid.entries {
+        if entry.cell == Cell { warmup, peak } { shows(titles, rows[at], 2 + column, entry) }
+      }
+    }
+  }
+
+  prove every entry in grid.entries {
+    any row in rows {
+      any column in 2..row.size { shows(titles, row, column, entry) }
+    }
+  }
+
+  prove every at, warmup in warmups {
+    every column in 2..rows[at].size {
+      grid.status_of(Cell { warmup, peak: peaks[column - 2] }) is not none
+    }
+  }
+
+  prove every row in rows {
+    every column in 2..row.size {
+      any entry in grid.entries { shows(titles, row, column, entry) }
+    }
+  }
+
+  [titles] + rows
+}
+
+spec fn shows(titles: [Text], row: [Text], column: Int, entry: Entry) -> Bool {
+  2 <= column < row.size == titles.size
+    and row[0] == "{entry.cell.warmup}"
+    and titles[column] == title_of(entry.cell.peak)
+    and row[column] == entry.status.label()
+}
+
+spec fn answers(row: [Text], grid: Board, warmup: Warmup) -> Bool {
+  row.size >= 2 and row[0] == "{warmup}" and match grid.highest_stable_peak(warmup) {
+    some(peak) => row[1] == "{peak}"
+    none => row[1] == "none"
+  }
+}
+
+fn titles_of(peaks: [Peak]) -> List<Text> {
+  claim result.size == 2 + peaks.size
+  claim every at, peak in peaks { result[2 + at] == title_of(peak) }
+
+  titles: List<Text> = ["warmup", "highest stable"]
+  titles + peaks.map(peak => title_of(peak))
+}
+
+fn title_of(peak: Peak) -> Text { "peak {peak}" }
+
+fn row_of(grid: Board, warmup: Warmup, peaks: [Peak]) -> List<Text> {
+  claim result.size == 2 + peaks.size
+  claim answers(result, grid, warmup)
+  claim every at, peak in peaks {
+    grid.status_of(Cell { warmup, peak }) is some(status) and result[2 + at] == status.label()
+  }
+
+  highest: Text = if grid.highest_stable_peak(warmup) is some(peak) { "{peak}" } else { "none" }
+  var row: List<Text> = ["{warmup}", highest]
+  for peak in peaks {
+    status = grid.status_of(Cell { warmup, peak }) else panic("each warmup is tried with each peak")
+    row.push(status.label())
+  }
+
+  row
+}
+
+fn distinct<T: Ordered + Equal + Copy>(take items: List<T>) -> List<T> {
+  claim every item in old items {
+    if item == item { result.has(item) }
+  }
+
+  claim every item in result { (old items).any(given => identical(given, item)) }
+
+  items.sort()
+  items.dedup()
+  items
 }
