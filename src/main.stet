@@ -14,6 +14,40 @@ const bad_input: u8 = 2
 const lost_output: u8 = 3
 
 fn main() -> u8 {
+  // The search is the one that the command line asked for.
+  claim before Network.new(shape, seed) {
+    last cli.read<Options> returned given and shape == given.layers.shape and seed == given.seed
+  }
+
+  claim before Setup.of(examples, network, steps, max_growth) {
+    last cli.read<Options> returned given
+      and steps == given.steps
+      and max_growth == given.max_growth
+      and last dataset.parse returned parsed
+      and identical(examples, parsed)
+      and last Network.new returned seeded
+      and identical(network, seeded)
+  }
+
+  claim before Board.new(warmups, peaks) {
+    last cli.read<Options> returned given
+      and identical(warmups, given.warmups.items[..])
+      and identical(peaks, given.peaks.items[..])
+  }
+
+  claim before search.search(setup, grid, _) {
+    last Setup.of returned made
+      and identical(made, some(setup))
+      and last Board.new returned fresh
+      and identical(grid, fresh)
+  }
+
+  // It only returns 0 once it has printed the table of that search, and nothing else. `--help` ends
+  // the program inside `cli.read`.
+  claim if result == 0 {
+    last search.search returned settled and io.printed() == report.render(settled).bytes
+  }
+
   given = cli.read<Options>("warmup-finder") catch e { return cli.report(e) }
   shape = given.layers.shape
   text = io.read_text(given.dataset.path()) catch e {
