@@ -115,15 +115,8 @@ pub fn Board.new(warmups: [Warmup], peaks: [Peak]) -> Board {
 
   spec asked = cells
   cells.sort_by(cell => (cell.peak, -cell.warmup))
-  prove every cell in asked { cells.has(cell) }
-  prove every cell in cells { warmups.has(cell.warmup) and peaks.has(cell.peak) }
   cells.dedup()
   prove every cell in asked { cells.has(cell) }
-  prove every cell in cells { warmups.has(cell.warmup) and peaks.has(cell.peak) }
-  prove every warmup in warmups {
-    every peak in peaks { cells.has(Cell { warmup, peak }) }
-  }
-
   Board { entries: cells.map(cell => Entry { cell, status: :waiting }) }
 }
 

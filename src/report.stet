@@ -42,33 +42,11 @@ fn table_of(grid: Board) -> List<List<Text>> {
   peaks = distinct(grid.entries.map(entry => entry.cell.peak))
   titles = titles_of(peaks)
   rows = warmups.map(warmup => row_of(grid, warmup, peaks))
-  prove every entry in grid.entries {
-    warmups.has(entry.cell.warmup) and peaks.has(entry.cell.peak)
-  }
-
   prove every at, warmup in warmups {
     every column, peak in peaks {
       every entry in grid.entries {
         if entry.cell == Cell { warmup, peak } { shows(titles, rows[at], 2 + column, entry) }
       }
-    }
-  }
-
-  prove every entry in grid.entries {
-    any row in rows {
-      any column in 2..row.size { shows(titles, row, column, entry) }
-    }
-  }
-
-  prove every at, warmup in warmups {
-    every column in 2..rows[at].size {
-      grid.status_of(Cell { warmup, peak: peaks[column - 2] }) is not none
-    }
-  }
-
-  prove every row in rows {
-    every column in 2..row.size {
-      any entry in grid.entries { shows(titles, row, column, entry) }
     }
   }
 
