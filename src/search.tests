@@ -1,6 +1,7 @@
 import sim { always }
 import system { FakeLog }
 import ./samples { parabola, train_alone }
+import ./schedule { Peak, Warmup }
 
 with Log = FakeLog.new()
 
@@ -100,6 +101,26 @@ test "no cell runs after a divergence dominates it" with Cells = small_grid() {
 
   // Each unstable cell is logged once.
   expect Log.lines.size == 5
+}
+
+// Reads the cell from a line of the log.
+fn logged_cell(line: Str) -> Cell? {
+  warmup = try (try line.cut_text("warmup=").1).cut(' ').0.to_int()
+  peak = try (try line.cut_text("peak=").1).cut(' ').0.to_float()
+  Cell { warmup: try Warmup.of(warmup), peak: try Peak.of(peak) }
+}
+
+test "a cell is logged below a divergence that rules it out, even if two come at once" {
+  _ = simulate(only: [], () => search(parabola(4), small_grid(), each(2, 4, 9)))
+  var diverged: Cell? = none
+  for line in Log.lines {
+    cell = logged_cell(line) else panic("each line names a cell")
+    if line.starts_with("info: diverged") {
+      diverged = cell
+    } else {
+      expect diverged is some(cause) and cause.peak <= cell.peak and cause.warmup >= cell.warmup
+    }
+  }
 }
 
 test "a run that's cut short takes no step, and records nothing"
