@@ -34,15 +34,37 @@ It exits with 0 when it prints the table, even if no cell is stable, with 2 for 
 
 ## What's proved
 
-- A cell is marked stable only if its own run took every step at its scheduled rate, and after each one the loss was finite and within the multiple.
-- A cell is marked inferred, cut short or overruled only if a recorded divergence has a peak no higher and a warmup no shorter.
-- Once such a divergence is recorded, the cell isn't waiting, running or stable. A run checks that it's still running before every step, so it can only complete the step that it had been cleared for.
-- The highest stable peak is the highest of that warmup's stable cells, and is below every peak that diverged with a warmup at least as long.
-- The rate is between zero and the peak, and equals the peak from the warmup's last step on. Before that step it's below the peak, and on a straight line to within rounding. That last sentence is proved for peaks from 1e-30 to 1e30 and warmups of up to 10^12 steps.
+- **The grid.** A search is given the shape, seed, steps and multiple from the command line, and a board that holds each cell that was asked for, once.
+- **Training.** Each run starts from the shared weights, and the starting loss is measured on those. A step moves every weight and bias down the slope that was measured at the run's current weights, by the scheduled rate.
+- **Stable.** A cell becomes stable only if its own run took every step, and after each one the loss was finite and within the multiple. It becomes diverged only if its own run diverged.
+- **Ruled out.** A cell is inferred, cut short or overruled only if a recorded divergence has a peak no higher and a warmup no shorter. Those three mean that it was waiting, running or finished at the time.
+- **Stopping.** Once such a divergence is recorded, the cell isn't waiting, running or stable. A run checks that it's still running before every step, so it can only complete the step that it had been cleared for.
+- **Jobs.** Each job trains every cell that it takes, and only ends when the board says that none is waiting.
+- **The answer.** The highest stable peak is the highest of that warmup's stable cells, and is below every peak that diverged with a warmup at least as long.
+- **Order.** Two completed searches of one grid have the same stable cells and answers, provided that no cell's run finished in one and diverged in the other.
+- **The table.** It has every cell on the board. Each mark is that of the cell which its row and column name, and reads `stable` only if that cell is. Each row has its own warmup's answer. A search that exits with 0 has printed that table.
+- **The rate** is between zero and the peak, and equals the peak from the warmup's last step on. Before that step it's below the peak, and on a straight line to within rounding. That last sentence is proved for peaks from 1e-30 to 1e30 and warmups of up to 10^12 steps.
+
+The proofs stop in three places:
+
+- They cover each of the board's methods, and the calls that each job makes, but don't follow the board from one thread to another.
+- They take the measured loss and slopes as given, and don't say that those are right.
+- They cover the text in each of the table's cells, but not the wording of the titles, how numbers are written or how the columns are lined up.
+
+Nothing proves that a search ends, or that valid input is accepted.
+
+## What's checked on every run
+
+If either of these fails, the program panics and prints no table.
+
+- No cell is still waiting or running when the search ends.
+- Each of the table's rows has a cell for each of its columns.
 
 ## What's only tested
 
-- Every cell of the grid gets a final mark, and the answers are the same whichever run ends first. Tests try many simulated orders of threads, and compare the answers with training every cell.
+- A search returns the grid that it was given, with the same stable cells as training every cell alone. Tests try generated grids, and many simulated orders of threads.
+- Runs overlap, and one is stopped while it's under way. On real threads, there's one job for each core unless `--jobs` is given.
 - The loss and its gradient, against a plain version and numerical slopes.
-- Reading the options and the dataset, and writing the table and the log.
+- Reading the options and the dataset, and the default multiple of 10.
+- The table's layout, the step in `diverged@N`, and the log, where each divergence's lines stay together.
 - The built program on real threads, with 10,000 cells and with 200,000 examples.
