@@ -5,8 +5,31 @@ set -eu
 
 printf '0,0,0\n0,1,1\n1,0,1\n1,1,0\n' > xor.csv
 
+# Searches four cells, and expects a table with code 0, or else only a message.
+expect_code() {
+  expected=$1 megabytes=$2 shape=$3 jobs=$4
+  code=0
+  STET_MEMORY=${megabytes}M "$PROGRAM" xor.csv --shape $shape --seed 1 --steps 3 --warmups 0,1,2,3 \
+    --peaks 1e-9 --jobs $jobs > out 2> err || code=$?
+  if [ $code -eq 0 ]; then [ -s out ] || code='no table'; else [ -s err ] && [ ! -s out ] || code='no refusal'; fi
+  [ "$code" = $expected ] && return
+  echo "$shape with $jobs jobs in $megabytes MB: expected $expected, but got $code"
+  exit 1
+}
+
 # This network's weights take 32 MB, and four runs of it take 450 MB.
-code=0
-STET_MEMORY=100M "$PROGRAM" xor.csv --shape 2,2000,2000,1 --seed 1 --steps 3 --warmups 0,1,2,3 \
-  --peaks 1e-9 --jobs 4 > out 2> err || code=$?
-[ $code -eq 102 ] && [ ! -s out ] && [ -s err ] || { echo "expected a refusal, but got $code"; exit 1; }
+expect_code 102 100 2,2000,2000,1 4
+
+# However it's written, a search has to hold each weight and its slope, once for the shared start and
+# once for each run that's under way. It's refused with less room than that, and runs with twice as
+# much. More jobs than cells need no more room.
+for shape in 2,300000,1 2,1000,1000,1 2,4,100000,4,1 2,400,400,400,400,400,400,400,400,1; do
+  for jobs in 1 2 4 256; do
+    least=$(echo $shape | awk -F, -v jobs=$jobs '{
+      for (i = 2; i <= NF; i++) weights += ($(i - 1) + 1) * $i
+      print int(weights * 16 * (1 + (jobs < 4 ? jobs : 4)) / 2^20)
+    }')
+    expect_code 102 $least $shape $jobs
+    expect_code 0 $((2 * least)) $shape $jobs
+  done
+done
