@@ -21,4 +21,4 @@
 - Low peaks start first, and long warmups first among those. So with one job, nothing is cut short or overruled.
 - A run that's ruled out during a step stays `cut-short`, even if that step ends it.
 - The dataset isn't scaled or shuffled. Its first row is a header only if none of its cells is a number.
-- Nothing but memory limits the shape. One that's too large ends the program with code 102, or with 2 if its weights can't even be counted.
+- Nothing but memory limits the shape. A search is refused before it starts, with code 102, if its examples and networks would need more than the machine or container has, or than `STET_MEMORY` if that's lower. Swap, the grid itself and what other programs use aren't counted. The code is 2 if the weights can't even be counted.

@@ -30,7 +30,7 @@ The stable cells are the same every time. Which mark an unstable cell gets can d
 - **A run diverges** when its loss isn't finite, or is more than `--max-growth` times its starting value (10 by default).
 - **`--jobs N`** sets how many runs go at once. The default is one for each core.
 
-It exits with 0 when it prints the table, even if no cell is stable, with 2 for a bad option or dataset, and with 3 if the table can't be written.
+It exits with 0 when it prints the table, even if no cell is stable, with 2 for a bad option or dataset, with 3 if the table can't be written, and with 102 if the runs wouldn't fit in memory.
 
 ## What's proved
 
@@ -66,5 +66,6 @@ If either of these fails, the program panics and prints no table.
 - Runs overlap, and one is stopped while it's under way. On real threads, there's one job for each core unless `--jobs` is given.
 - The loss and its gradient, against a plain version and numerical slopes.
 - Reading the options and the dataset, and the default multiple of 10.
+- A search that wouldn't fit in memory is refused, and one that has room isn't.
 - The table's layout, the step in `diverged@N`, and the log, where each divergence's lines stay together.
 - The built program on real threads, with 10,000 cells and with 200,000 examples.

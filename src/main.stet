@@ -2,8 +2,10 @@
 import cli
 import cores
 import io
+import runtime
 import ./board { Board }
 import ./dataset { Dataset }
+import ./memory
 import ./network { Network, Shape }
 import ./options { Options }
 import ./report
@@ -12,6 +14,7 @@ import ./training { Setup }
 
 const bad_input: u8 = 2
 const lost_output: u8 = 3
+const out_of_memory: u8 = 102  // The runtime ends with this code too, if an allocation is refused.
 
 fn main() -> u8 {
   // The search is the one that the command line asked for.
@@ -58,14 +61,20 @@ fn main() -> u8 {
     return io.report(bad_input, "warmup-finder: {given.dataset.text()}: {e}")
   }
 
+  grid = Board(given.warmups.items, given.peaks.items)
+  jobs = given.jobs else cores.count()
+  runs = min(jobs, grid.entries.size)
+  memory.check_room(shape, examples, runs, runtime.read(:memory_limit)) catch e {
+    return io.report(out_of_memory, "warmup-finder: {e}, so use a smaller --shape or fewer --jobs")
+  }
+
   setup = Setup.of(examples, Network(shape, given.seed), given.steps, given.max_growth)
     else return io.report(
       bad_input,
       "warmup-finder: the loss isn't finite even before training, so scale the dataset down",
     )
 
-  grid = Board(given.warmups.items, given.peaks.items)
-  settled = search.search(setup, grid, given.jobs else cores.count())
+  settled = search.search(setup, grid, jobs)
   io.write_stdout(report.render(settled)) catch e {
     return io.report(lost_output, "warmup-finder: the output is incomplete: {e}")
   }
