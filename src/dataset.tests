@@ -28,3 +28,8 @@ test "a row of another width is refused" {
   expect parse("1,2\n3\n", 2) fails Problem.wrong_width(2, 1, 2)
   expect parse("x,y,z\n1,2\n", 2) fails Problem.wrong_width(1, 3, 2)
 }
+
+test "a first row of numbers that aren't finite is refused, and not taken for a header" {
+  row = each("1e999,-1e999", "inf,-inf", "nan,nan")
+  expect parse("{row}\n3,4\n", 2) fails Problem.not_a_number(1, 1)
+}
