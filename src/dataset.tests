@@ -33,3 +33,34 @@ test "a first row of numbers that aren't finite is refused, and not taken for a 
   row = each("1e999,-1e999", "inf,-inf", "nan,nan")
   expect parse("{row}\n3,4\n", 2) fails Problem.not_a_number(1, 1)
 }
+
+type Spelling = number(i32) | too_large(u8) | not_finite(u8) | blank | name(u8)
+
+fn Spelling.written(self) -> Text {
+  not_finite = ["nan", "NaN", "-nan", "inf", "-inf", "+Inf", "Infinity", "-INFINITY"]
+  names = ["x", "e", "e5", "info", "nano", "2nd", "loss 1", "µ"]
+  match self {
+    :number(n) => "{F64(n) / 8.0}"
+    :too_large(n) => "{Int(n) * 2 - 255}e{309 + Int(n)}"
+    :not_finite(n) => not_finite[Int(n) % 8]
+    :blank => ""
+    :name(n) => names[Int(n) % 8]
+  }
+}
+
+test "a first row is read like any other, unless it has a name and no number" (
+  cells: [Spelling; 3],
+) {
+  padding = each("", " ")
+  row = cells.map(cell => "{padding}{cell.written()}{padding}").join(",")
+  text = "{row}\n1,2,3\n"
+
+  has_number = cells.any(cell => cell is :number(_) | :too_large(_))
+  if cells.any(cell => cell is :name(_)) and not has_number {
+    expect parse(text, 3).numbers == [1.0, 2.0, 3.0]
+  } else if cells.find_where(cell => cell is not :number(_)) is some(at) {
+    expect parse(text, 3) fails Problem.not_a_number(1, column) and column == at + 1
+  } else {
+    expect parse(text, 3).example_count() == 2
+  }
+}
