@@ -20,5 +20,5 @@
 - Warmups and peaks may come in any order, and repeats are dropped.
 - Low peaks start first, and long warmups first among those. So with one job, nothing is cut short or overruled.
 - A run that's ruled out during a step stays `cut-short`, even if that step ends it.
-- The dataset isn't scaled or shuffled. Its first row is a header only if none of its cells is a number.
+- The dataset isn't scaled or shuffled. Its first row is a header only if it has a name and no number. Blanks, `inf` and `nan` don't count as names.
 - Nothing but memory limits the shape. A search is refused before it starts, with code 102, if its examples and networks would need more than the machine or container has, or than `STET_MEMORY` if that's lower. Swap, the grid itself and what other programs use aren't counted. The code is 2 if the weights can't even be counted.

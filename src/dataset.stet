@@ -48,8 +48,22 @@ fn next_row(edit reader: csv.Reader) -> Bool {
   reader.next() catch e { fail Problem.not_csv(e) }
 }
 
-// A row that has even one number is an example, so that a typo in it is reported and not skipped.
-fn is_header(row: [Text]) -> Bool { row.all(cell => parse_number(cell) is none) }
+// A header has a name, and no number. Any other row is an example, so that a typo or a missing
+// value in it is reported and not skipped.
+fn is_header(row: [Text]) -> Bool {
+  row.any(cell => is_name(cell.trim())) and not row.any(cell => is_numeral(cell.trim()))
+}
+
+// "inf" and "nan" are neither names nor numerals, so a header may have them beside a name.
+fn is_name(word: Str) -> Bool {
+  not word.is_empty() and not is_numeral(word) and word.bytes.to_inf_or_nan() is none
+}
+
+// This is true even if the number is too large for a float.
+fn is_numeral(word: Str) -> Bool {
+  _ = word.parse_float() catch e { return e is :too_large }
+  true
+}
 
 fn parse_number(text: Str) -> F64? {
   number = try text.trim().to_float()
