@@ -63,7 +63,7 @@ fn train(setup: Setup, id: Id, cell: Cell) {
   claim before Run.step(run) {
     identical(run.cell, cell)
       and last Cells.is_running(id) returned true
-      and Run.step.calls.size < Cells.is_running.calls.size
+      and Cells.is_running.calls.size == Run.step.calls.size + 1
   }
 
   // The board is only told what this cell's own run found.
