@@ -14,6 +14,14 @@ locked port Cells = Board { start_next, is_running, finish, record_divergence, s
 pub fn search(setup: Setup, take grid: Board, jobs: Jobs) -> Board {
   claim every entry in result.entries { entry.status is not :waiting | :running }
 
+  // Nothing but a cell's run settles it.
+  claim never uses Cells.start_next except [train_waiting]
+  claim never uses train except [train_waiting]
+  claim never uses Cells.finish except [train]
+  claim never uses Cells.record_divergence except [train]
+  claim never uses Board.finish except [train]
+  claim never uses Board.record_divergence except [train]
+
   settled = with Cells = grid {
     train_all(setup, jobs)
     Cells.snapshot()
@@ -30,12 +38,6 @@ pub fn search(setup: Setup, take grid: Board, jobs: Jobs) -> Board {
 
 fn train_all(setup: Setup, jobs: Jobs) {
   claim train_waiting.calls.size == jobs
-
-  // Nothing but a cell's run settles it.
-  claim never uses Cells.start_next except [train_waiting]
-  claim never uses train except [train_waiting]
-  claim never uses Cells.finish except [train]
-  claim never uses Cells.record_divergence except [train]
 
   // Each run trains the cell that the board handed out.
   claim before train(trained_setup, id, cell) {
