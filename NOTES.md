@@ -1,8 +1,10 @@
 # Notes
 
 ## Open questions about the spec
-- **Does a divergence rule out the same peak with a shorter warmup?** The summary says "every higher peak", and the rule on skipping says that the divergence has "a peak no higher". The program follows the rule, so it does.
+- **Does a divergence rule out the same peak with a shorter warmup?** The summary says "every higher peak", and the rule on skipping says that the divergence has "a peak no higher". The program follows the rule, so it does. That can lower an answer: a peak that would finish with no warmup isn't reported if it diverges with a longer one.
 - **What if a run has already finished when a divergence rules it out?** Training doesn't always get worse as the rate rises, so that can happen. The spec says that a divergence marks every such cell unstable, so the cell is shown as `overruled` and doesn't count as stable. Otherwise the answer would depend on which run ended first.
+- **Should there be an option that says whether the dataset has a header?** A header of numbers, such as the `0,1,2` that pandas writes for unnamed columns, can't be told from an example, so it's trained on without a warning. With that header on examples/wave.csv, README.md's command gives 0.4 for a warmup of 300, which diverges on the real data. In the same way, a first example of `NA,NA,NA` is taken for a header.
+- **Should an option that's given twice be refused, or its lists be joined?** The last one counts, so `--peaks 0.1 --peaks 0.2` only tries 0.2.
 
 ## Rules that must always hold
 1. A cell is reported stable only if its run took every step without diverging.

@@ -24,7 +24,7 @@ Finds the highest stable peak learning rate for each warmup length. It trains a 
 
 The stable cells are the same every time. Which mark an unstable cell gets can depend on timing. Each divergence is logged on standard error, followed by the cells that it rules out.
 
-- **The dataset** is a CSV file of numbers, with an optional header. Each row has an example's inputs and then its targets.
+- **The dataset** is a CSV file of numbers, with an optional header. Each row has an example's inputs and then its targets. A header needs names, since one such as `0,1,2` is read as an example.
 - **The network** is fully connected, with tanh in its hidden layers and a linear output. `--shape` gives the widths from inputs to outputs, and `--seed` picks the starting weights, which all runs share.
 - **A step** is plain gradient descent on the mean squared error of the whole dataset.
 - **A run diverges** when its loss isn't finite, or is more than `--max-growth` times its starting value (10 by default).
@@ -49,7 +49,7 @@ The proofs stop in three places:
 
 - They cover each of the board's methods, and the calls that each job makes, but don't follow the board from one thread to another.
 - They take the measured loss and slopes as given, and don't say that those are right.
-- They cover the text in each of the table's cells, but not the wording of the titles, how numbers are written or how the columns are lined up.
+- They cover the text in each of the table's cells, but not how a column's title names its peak, how numbers are written, or how the rows and columns are ordered and lined up.
 
 Nothing proves that a search ends, or that valid input is accepted.
 
@@ -65,7 +65,7 @@ If either of these fails, the program panics and prints no table.
 - A search returns the grid that it was given, with the same stable cells as training every cell alone. Tests try generated grids, and many simulated orders of threads.
 - Runs overlap, and one is stopped while it's under way. On real threads, there's one job for each core unless `--jobs` is given.
 - The loss and its gradient, against a plain version and numerical slopes.
-- Reading the options and the dataset, and the default multiple of 10.
+- Reading the options and the dataset, the default multiple of 10, and making the starting weights from the shape and seed.
 - A search that wouldn't fit in memory is refused, and one that has room isn't.
 - The table's layout, the step in `diverged@N`, and the log, where each divergence's lines stay together.
 - The built program on real threads, with 10,000 cells and with 200,000 examples.
