@@ -153,3 +153,52 @@ test "an option that's out of range is refused" with scenarios {
       == refusal("{message} (see --help)")
   })
 }
+
+fn search_file(contents: Str, options: Str = "", shape: Str = "2,1") -> CommandResult {
+  scenarios.write_file("data.csv", contents)
+  run_command(
+    "data.csv --shape {shape} --seed 1 --steps 10 --warmups 0,8 --peaks 0.5,0.9,2 --jobs 1 {options}"
+  )
+}
+
+const ambiguous_first_row = "data.csv: line 1: this could be an example or column numbers, so give --header yes or --header no"
+
+test "a header of column numbers is refused, and not trained on" with scenarios {
+  with_tool(() => {
+    expect search_file("0,1,2\n0,0,1\n") == refusal(ambiguous_first_row)
+  })
+}
+
+const table_without_first_row = """
+  warmup  highest stable  peak 0.5  peak 0.9  peak 2
+  0       0.9             stable    stable    diverged@2
+  8       2               stable    stable    stable
+  """
+
+const table_with_first_row = """
+  warmup  highest stable  peak 0.5  peak 0.9    peak 2
+  0       0.5             stable    diverged@4  inferred
+  8       0.9             stable    stable      diverged@7
+  """
+
+test "a first row of numbers is trained on, unless it's said to be a header" with scenarios {
+  (contents, option, shape, expected) = each(
+    ("0,1,2\n0,0,1\n", "--header yes", "2,1", table_without_first_row),
+    ("0,1,target\n0,0,1\n", "--header yes", "2,1", table_without_first_row),
+    ("0,1,2\n0,0,1\n", "--header no", "2,1", table_with_first_row),
+    ("0.0,1.0,2.0\n0,0,1\n", "", "2,1", table_with_first_row),
+    ("0,1\n", "", "1,1", table_without_first_row),
+  )
+  with_tool(() => {
+    result = search_file(contents, option, shape)
+    expect result.exit_code == 0
+    expect result.stdout.cut_text("\n\n").0 == expected
+  })
+}
+
+test "a first row of words is refused if it's said to be an example" with scenarios {
+  with_tool(() => {
+    expect search_file("NA,NA,NA\n0,0,1\n", "--header no")
+      == refusal("data.csv: line 1: column 1 isn't a finite number")
+  })
+}
