@@ -1,3 +1,5 @@
+import ./samples { Spelling }
+
 test "rows are read in order, with or without a header" {
   examples = parse(each("", "x,y\n", "\u{feff}\"x, in m\",y\r\n") + "1, 2.5\r\n\n-3e2,\"4\"", 2)
   expect examples.numbers == [1.0, 2.5, -300.0, 4.0]
@@ -32,20 +34,6 @@ test "a row of another width is refused" {
 test "a first row of numbers that aren't finite is refused, and not taken for a header" {
   row = each("1e999,-1e999", "inf,-inf", "nan,nan")
   expect parse("{row}\n3,4\n", 2) fails Problem.not_a_number(1, 1)
-}
-
-type Spelling = number(i32) | too_large(u8) | not_finite(u8) | blank | name(u8)
-
-fn Spelling.written(self) -> Text {
-  not_finite = ["nan", "NaN", "-nan", "inf", "-inf", "+Inf", "Infinity", "-INFINITY"]
-  names = ["x", "e", "e5", "info", "nano", "2nd", "loss 1", "µ"]
-  match self {
-    :number(n) => "{F64(n) / 8.0}"
-    :too_large(n) => "{Int(n) * 2 - 255}e{309 + Int(n)}"
-    :not_finite(n) => not_finite[Int(n) % 8]
-    :blank => ""
-    :name(n) => names[Int(n) % 8]
-  }
 }
 
 test "a first row is read like any other, unless it has a name and no number" (

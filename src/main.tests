@@ -1,6 +1,6 @@
 // These tests run the real main on a simulated machine.
 import server/scenarios { CommandResult, run_command }
-import ./samples { setup_for, train_alone }
+import ./samples { Spelling, setup_for, train_alone }
 import ./schedule { Cell }
 
 const exclusive_or = "a,b,a xor b\n0,0,0\n0,1,1\n1,0,1\n1,1,0\n"
@@ -200,5 +200,39 @@ test "a first row of words is refused if it's said to be an example" with scenar
   with_tool(() => {
     expect search_file("NA,NA,NA\n0,0,1\n", "--header no")
       == refusal("data.csv: line 1: column 1 isn't a finite number")
+  })
+}
+
+// The log has the loss at each divergence, so a whole result shows which examples were trained on.
+test "--header decides whether the first row counts, whatever it holds" (cells: [Spelling; 3])
+    with scenarios {
+  row = each(cells.map(cell => cell.written()).join(","), "0,1,2")
+  with_tool(() => {
+    expect search_file("{row}\n0,0,1\n", "--header yes") == search_file("x,y,z\n0,0,1\n")
+
+    // The blank line puts the row on line 2 in both files, in case a message names it.
+    expect search_file("\n{row}\n0,0,1\n", "--header no") == search_file("x,y,z\n{row}\n0,0,1\n")
+  })
+}
+
+test "without --header, a first row of numbers is an example unless it numbers 3 columns or more"
+    with scenarios {
+  width = each(2, 3, 4, 12)
+  (before, after) = each(("", ""), (" ", "  "), (`"`, `"`), (`" `, ` "`))
+  var cells = List.filled_by(width, column => "{column}")
+  at = each(0, 1, width - 1)
+  cells[at] = each("{at}", "{at}.0", "+{at}", "0{at}", "{at + 1}")
+  row = cells.map(cell => "{before}{cell}{after}").join(",")
+  contents = "{row}\n{"0,".repeat(width - 1)}1\n"
+  shape = "{width - 1},1"
+
+  with_tool(() => {
+    result = search_file(contents, shape: shape)
+    if width > 2 and cells[at] == "{at}" {
+      expect result == refusal(ambiguous_first_row)
+    } else {
+      expect result.exit_code == 0
+      expect result == search_file("{"x,".repeat(width - 1)}y\n{contents}", shape: shape)
+    }
   })
 }

@@ -27,3 +27,18 @@ pub fn train_alone(setup: Setup, cell: Cell) -> Outcome {
     if run.step() is some(outcome) { return outcome }
   }
 }
+
+// What a dataset's cell may hold.
+pub type Spelling = number(i32) | too_large(u8) | not_finite(u8) | blank | name(u8)
+
+pub fn Spelling.written(self) -> Text {
+  not_finite = ["nan", "NaN", "-nan", "inf", "-inf", "+Inf", "Infinity", "-INFINITY"]
+  names = ["x", "e", "e5", "info", "nano", "2nd", "loss 1", "µ"]
+  match self {
+    :number(n) => "{F64(n) / 8.0}"
+    :too_large(n) => "{Int(n) * 2 - 255}e{309 + Int(n)}"
+    :not_finite(n) => not_finite[Int(n) % 8]
+    :blank => ""
+    :name(n) => names[Int(n) % 8]
+  }
+}
