@@ -3,8 +3,8 @@
 ## Open questions about the spec
 - **Does a divergence rule out the same peak with a shorter warmup?** The summary says "every higher peak", and the rule on skipping says that the divergence has "a peak no higher". The program follows the rule, so it does. That can lower an answer: a peak that would finish with no warmup isn't reported if it diverges with a longer one.
 - **What if a run has already finished when a divergence rules it out?** Training doesn't always get worse as the rate rises, so that can happen. The spec says that a divergence marks every such cell unstable, so the cell is shown as `overruled` and doesn't count as stable. Otherwise the answer would depend on which run ended first.
-- **Should there be an option that says whether the dataset has a header?** A header of numbers, such as the `0,1,2` that pandas writes for unnamed columns, can't be told from an example, so it's trained on without a warning. With that header on examples/wave.csv, README.md's command gives 0.4 for a warmup of 300, which diverges on the real data. In the same way, a first example of `NA,NA,NA` is taken for a header.
 - **Should an option that's given twice be refused, or its lists be joined?** The last one counts, so `--peaks 0.1 --peaks 0.2` only tries 0.2.
+- **Should `--header yes` skip a first row that isn't valid CSV or UTF-8?** It skips the row "whatever it holds", but has to find the row's end and count its columns. So a stray quote, a space outside a cell's quotes as in `"0", "1", "2"`, or a Latin-1 name is refused with code 2, with or without the option. The message gives that reason, and doesn't name `--header`.
 
 ## Rules that must always hold
 1. A cell is reported stable only if its run took every step without diverging.
@@ -13,6 +13,7 @@
 4. The rate at any step lies between zero and the peak, and reaches the peak exactly at the warmup's last step.
 5. I'm never told that a peak is stable when a peak no higher diverged with a warmup no shorter.
 6. The same command gives me the same highest stable peaks, however many runs go at once and whichever ends first.
+7. With `--header yes`, what the first row holds never changes my answer. With `--header no`, no row is ever skipped as a header.
 
 ## Other rules
 - A warmup longer than the step budget is refused, since its run would never reach the peak.
@@ -22,5 +23,6 @@
 - Warmups and peaks may come in any order, and repeats are dropped.
 - Low peaks start first, and long warmups first among those. So with one job, nothing is cut short or overruled.
 - A run that's ruled out during a step stays `cut-short`, even if that step ends it.
-- The dataset isn't scaled or shuffled. Its first row is a header only if it has a name and no number. Blanks, `inf` and `nan` don't count as names.
+- The dataset isn't scaled or shuffled. Blank lines aren't rows, so `--header` is about the first line that isn't blank.
+- Without `--header`, blanks, `inf` and `nan` don't count as a header's names. A first row of column numbers gets the message about `--header` even if it doesn't fit the shape.
 - Nothing but memory limits the shape. A search is refused before it starts, with code 102, if its examples and networks would need more than the machine or container has, or than `STET_MEMORY` if that's lower. Swap, the grid itself and what other programs use aren't counted. The code is 2 if the weights can't even be counted.

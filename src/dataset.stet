@@ -8,9 +8,13 @@ pub type Width = Int where it >= 1
 pub type Dataset { pub readonly width: Width, pub readonly numbers: List<F64> }
   claim @numbers.size > 0
 
+// Whether the first row is a header.
+pub type Header = yes | no
+
 pub type Problem =
   | not_csv(csv.ParseError)
   | no_examples
+  | ambiguous_first_row(line: Int)
   | wrong_width(line: Int, found: Int, expected: Int)
   | not_a_number(line: Int, column: Int)
 
@@ -19,6 +23,8 @@ Problem is Shown {
     match self {
       :not_csv(e) => "line {e.line}: {system.unquoted_line("{e.kind.message()}")}"
       :no_examples => "there are no examples"
+      :ambiguous_first_row(line) =>
+        "line {line}: these may be column numbers, so give --header yes or --header no"
       :wrong_width(line, found, expected) =>
         "line {line}: the shape needs {expected} columns, but there are {found}"
       :not_a_number(line, column) => "line {line}: column {column} isn't a finite number"
@@ -26,15 +32,19 @@ Problem is Shown {
   }
 }
 
-// Every row needs `width` columns. The first may be a header.
-pub fn parse(text: Str, width: Width) -> Dataset {
+// Every row needs `width` columns. The first may be a header, which is guessed if `header` is none.
+pub fn parse(text: Str, width: Width, header: Header? = none) -> Dataset {
   var reader = csv.reader(text, ','), numbers = List<F64>(), is_first_row = true
   while next_row(edit reader) {
+    if is_first_row and header is none and is_column_numbers(reader.row) {
+      fail Problem.ambiguous_first_row(reader.line)
+    }
+
     if reader.row.size != width {
       fail Problem.wrong_width(reader.line, reader.row.size, width)
     }
 
-    if replace(edit is_first_row, false) and is_header(reader.row) { continue }
+    if replace(edit is_first_row, false) and is_header(reader.row, header) { continue }
     for index, cell in reader.row {
       numbers.push(parse_number(cell) else fail Problem.not_a_number(reader.line, index + 1))
     }
@@ -48,9 +58,19 @@ fn next_row(edit reader: csv.Reader) -> Bool {
   reader.next() catch e { fail Problem.not_csv(e) }
 }
 
-// A header has a name, and no number. Any other row is an example, so that a typo or a missing
-// value in it is reported and not skipped.
-fn is_header(row: [Text]) -> Bool {
+// Data tools head unnamed columns 0,1,2 and so on. With two columns, that's a likely example.
+fn is_column_numbers(row: [Text]) -> Bool {
+  for index, cell in row {
+    if cell.trim() != "{index}" { return false }
+  }
+
+  row.size >= 3
+}
+
+// Unless the user has said, a header has a name, and no number. Any other row is an example, so
+// that a typo or a missing value in it is reported and not skipped.
+fn is_header(row: [Text], header: Header?) -> Bool {
+  if header is some(said) { return said is :yes }
   row.any(cell => is_name(cell.trim())) and not row.any(cell => is_numeral(cell.trim()))
 }
 

@@ -36,9 +36,11 @@ test "a first row of numbers that aren't finite is refused, and not taken for a 
   expect parse("{row}\n3,4\n", 2) fails Problem.not_a_number(1, 1)
 }
 
-test "a first row is read like any other, unless it has a name and no number" (
-  cells: [Spelling; 3],
+test "a first row is read like any other, unless it has a name and no number, or is 0,1,2" (
+  drawn: [Spelling; 3],
 ) {
+  column_numbers: [Spelling; 3] = [:number(0), :number(8), :number(16)]  // These are in eighths.
+  cells = each(drawn, column_numbers)
   padding = each("", " ")
   row = cells.map(cell => "{padding}{cell.written()}{padding}").join(",")
   text = "{row}\n1,2,3\n"
@@ -48,7 +50,27 @@ test "a first row is read like any other, unless it has a name and no number" (
     expect parse(text, 3).numbers == [1.0, 2.0, 3.0]
   } else if cells.find_where(cell => cell is not :number(_)) is some(at) {
     expect parse(text, 3) fails Problem.not_a_number(1, column) and column == at + 1
+  } else if cells == column_numbers {
+    expect parse(text, 3) fails Problem.ambiguous_first_row(1)
   } else {
     expect parse(text, 3).example_count() == 2
   }
+}
+
+test "column numbers are refused in the first row, even if the shape has another width" {
+  (start, line) = each(("", 1), ("\u{feff}", 1), ("\r\n\n", 3))
+  expect parse("{start}0,1,2\r\n", each(2, 3, 4)) fails Problem.ambiguous_first_row(at)
+    and at == line
+}
+
+test "a declared header has to be CSV of the right width, with an example after it" {
+  expect parse("0,1,2\n3,4\n", 2, :yes) fails Problem.wrong_width(1, 3, 2)
+  expect parse("x,\"y\n3,4\n", 2, :yes) fails Problem.not_csv(_)
+  expect parse(each("", "1,2\n", "\n1,2\n\n"), 2, :yes) fails Problem.no_examples
+}
+
+test "later rows are always examples" {
+  header: Header? = each(none, some(:yes), some(:no))
+  expect parse("5,6,7\n0,1,2\n", 3, header).numbers.last_items(3) == [0.0, 1.0, 2.0]
+  expect parse("5,6,7\nx,y,z\n0,0,1\n", 3, header) fails Problem.not_a_number(2, 1)
 }

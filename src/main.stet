@@ -57,7 +57,7 @@ fn main() -> u8 {
     return io.report(bad_input, "warmup-finder: {e}")
   }
 
-  examples = dataset.parse(text, shape.example_width()) catch e {
+  examples = dataset.parse(text, shape.example_width(), given.header) catch e {
     return io.report(bad_input, "warmup-finder: {given.dataset.text()}: {e}")
   }
 

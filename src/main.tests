@@ -147,6 +147,10 @@ test "an option that's out of range is refused" with scenarios {
     ),
     ("--shape 1,1 --warmups 0 --peaks 1 --max-growth 0.5", "--max-growth: must be at least 1"),
     ("--shape 1,1 --warmups 0 --peaks 1 --jobs 0", "--jobs must be 1 to 256"),
+    (
+      "--shape 1,1 --warmups 0 --peaks 1 --header={each("", "YES", "y", "true", "1", "auto")}",
+      "--header has to be one of yes, no",
+    ),
   )
   with_tool(() => {
     expect run_command("parabola.csv --seed 1 --steps 4 {arguments}")
@@ -161,7 +165,8 @@ fn search_file(contents: Str, options: Str = "", shape: Str = "2,1") -> CommandR
   )
 }
 
-const ambiguous_first_row = "data.csv: line 1: this could be an example or column numbers, so give --header yes or --header no"
+const ambiguous_first_row =
+  "data.csv: line 1: these may be column numbers, so give --header yes or --header no"
 
 test "a header of column numbers is refused, and not trained on" with scenarios {
   with_tool(() => {

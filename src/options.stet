@@ -1,6 +1,6 @@
 // The command line.
 import cli
-import ./dataset { Width }
+import ./dataset { Header, Width }
 import ./network { Shape }
 import ./schedule { Peak, Step, Warmup }
 import ./search { Jobs }
@@ -9,6 +9,7 @@ import ./training { Growth }
 // Finds the highest stable peak learning rate for each warmup length.
 pub data Options {
   dataset: cli.File,          // a CSV file, with each example's inputs and then its targets
+  header: Header?,            // whether the first row is a header (guessed, unless you say)
   layers: Layers,             // the width of each layer, from inputs to outputs, as in 2,16,1
   seed: Int,                  // picks the starting weights, which all runs share
   steps: Step,                // how many steps each run takes
@@ -22,6 +23,7 @@ pub data Options {
 
 pub Options is cli.Cli {
   dataset as "DATASET",
+  header as "--header yes|no",
   layers as "--shape WIDTHS",
   warmups as "--warmups LIST",
   peaks as "--peaks LIST",
