@@ -241,3 +241,35 @@ test "without --header, a first row of numbers is an example unless it numbers 3
     }
   })
 }
+
+const every_option: List<(Text, Text, Text)> = [
+  ("--header", "no", "yes"),
+  ("--shape", "2,1", "2,3,1"),
+  ("--seed", "1", "2"),
+  ("--steps", "10", "20"),
+  ("--warmups", "0", "8"),
+  ("--peaks", "0.1", "0.2"),
+  ("--max-growth", "10", "2"),
+  ("--jobs", "1", "2"),
+]
+
+test "an option that's given twice is refused, however it's written" with scenarios {
+  (name, value, other_value) = each(every_option)
+  again = "{name}{each(" ", "=")}{each(value, other_value)}"
+  once = every_option.map(option => "{option.0} {option.1}").join(" ")
+  with_tool(() => {
+    scenarios.write_file("data.csv", "0,0,1\n1,1,0\n")
+    expect run_command("data.csv {once}").exit_code == 0
+    expect run_command(each("data.csv {once} {again}", "{again} data.csv {once}"))
+      == refusal("{name} was given twice (see --help)")
+  })
+}
+
+test "repeats inside one list are dropped" with scenarios {
+  command = "parabola.csv --shape 1,1 --seed 1 --steps 4 --jobs 1"
+  with_tool(() => {
+    result = run_command("{command} --warmups 2,0,2 --peaks 0.5,3,0.5")
+    expect result.exit_code == 0
+    expect result == run_command("{command} --warmups 0,2 --peaks 0.5,3")
+  })
+}
