@@ -3,7 +3,6 @@
 ## Open questions about the spec
 - **Does a divergence rule out the same peak with a shorter warmup?** The summary says "every higher peak", and the rule on skipping says that the divergence has "a peak no higher". The program follows the rule, so it does. That can lower an answer: a peak that would finish with no warmup isn't reported if it diverges with a longer one.
 - **What if a run has already finished when a divergence rules it out?** Training doesn't always get worse as the rate rises, so that can happen. The spec says that a divergence marks every such cell unstable, so the cell is shown as `overruled` and doesn't count as stable. Otherwise the answer would depend on which run ended first.
-- **Should an option that's given twice be refused, or its lists be joined?** The last one counts, so `--peaks 0.1 --peaks 0.2` only tries 0.2.
 - **Should `--header yes` skip a first row that isn't valid CSV or UTF-8?** It skips the row "whatever it holds", but has to find the row's end and count its columns. So a stray quote, a space outside a cell's quotes as in `"0", "1", "2"`, or a Latin-1 name is refused with code 2, with or without the option. The message gives that reason, and doesn't name `--header`.
 
 ## Rules that must always hold
@@ -14,13 +13,14 @@
 5. I'm never told that a peak is stable when a peak no higher diverged with a warmup no shorter.
 6. The same command gives me the same highest stable peaks, however many runs go at once and whichever ends first.
 7. With `--header yes`, what the first row holds never changes my answer. With `--header no`, no row is ever skipped as a header.
+8. No value that I give for an option is silently replaced by another.
 
 ## Other rules
 - A warmup longer than the step budget is refused, since its run would never reach the peak.
 - Steps count from 1, so warmups of 0 and 1 both start at the peak.
 - The starting loss is measured before the first step. If it isn't finite, the dataset is refused.
 - A loss of exactly the multiple hasn't diverged. The multiple is at least 1.
-- Warmups and peaks may come in any order, and repeats are dropped.
+- Warmups and peaks may come in any order, and repeats inside one list are dropped.
 - Low peaks start first, and long warmups first among those. So with one job, nothing is cut short or overruled.
 - A run that's ruled out during a step stays `cut-short`, even if that step ends it.
 - The dataset isn't scaled or shuffled. Blank lines aren't rows, so `--header` is about the first line that isn't blank.

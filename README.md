@@ -31,6 +31,7 @@ The stable cells are the same every time. Which mark an unstable cell gets can d
 - **A step** is plain gradient descent on the mean squared error of the whole dataset.
 - **A run diverges** when its loss isn't finite, or is more than `--max-growth` times its starting value (10 by default).
 - **`--jobs N`** sets how many runs go at once. The default is one for each core.
+- **An option that's given twice** is refused, even if its values are equal.
 
 It exits with 0 when it prints the table, even if no cell is stable, with 2 for a bad option or dataset, with 3 if the table can't be written, and with 102 if the runs wouldn't fit in memory.
 

@@ -51,7 +51,7 @@ fn main() -> u8 {
     last search.search returned settled and io.printed() == report.render(settled).bytes
   }
 
-  given = cli.read<Options>("warmup-finder") catch e { return cli.report(e) }
+  given = cli.read<Options>("warmup-finder", reject_repeats: true) catch e { return cli.report(e) }
   shape = given.layers.shape
   text = io.read_text(given.dataset.path()) catch e {
     return io.report(bad_input, "warmup-finder: {e}")
