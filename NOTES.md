@@ -1,8 +1,6 @@
 # Notes
 
 ## Open questions about the spec
-- **Does a divergence rule out the same peak with a shorter warmup?** The summary says "every higher peak", and the rule on skipping says that the divergence has "a peak no higher". The program follows the rule, so it does. That can lower an answer: a peak that would finish with no warmup isn't reported if it diverges with a longer one.
-- **What if a run has already finished when a divergence rules it out?** Training doesn't always get worse as the rate rises, so that can happen. The spec says that a divergence marks every such cell unstable, so the cell is shown as `overruled` and doesn't count as stable. Otherwise the answer would depend on which run ended first.
 - **Should `--header yes` skip a first row that isn't valid CSV or UTF-8?** It skips the row "whatever it holds", but has to find the row's end and count its columns. So a stray quote, a space outside a cell's quotes as in `"0", "1", "2"`, or a Latin-1 name is refused with code 2, with or without the option. The message gives that reason, and doesn't name `--header`.
 
 ## Rules that must always hold
@@ -16,8 +14,11 @@
 8. No value that I give for an option is silently replaced by another.
 
 ## Other rules
+- A divergence rules out the same peak with a shorter warmup, as well as higher peaks. So a peak that would finish with no warmup isn't reported if it diverges with a longer one.
+- A finished run that a divergence rules out is `overruled`, and isn't stable.
 - A warmup longer than the step budget is refused, since its run would never reach the peak.
 - Steps count from 1, so warmups of 0 and 1 both start at the peak.
+- With a peak outside 1e-30 to 1e30, or a warmup of over 10^12 steps, rounding may take the rate off its straight line, or to the peak early.
 - The starting loss is measured before the first step. If it isn't finite, the dataset is refused.
 - A loss of exactly the multiple hasn't diverged. The multiple is at least 1.
 - Warmups and peaks may come in any order, and repeats inside one list are dropped.
