@@ -38,6 +38,7 @@ It exits with 0 when it prints the table, even if no cell is stable, with 2 for 
 ## What's proved
 
 - **The grid.** A search is given the shape, seed, steps and multiple from the command line, and a board that holds each cell that was asked for, once.
+- **The header.** With `--header no`, the dataset has as many examples as the CSV reader finds rows in the whole file, and with `--header yes` it has one fewer. That it's the first row that's skipped, and which numbers are read, is only tested.
 - **Training.** Each run starts from the shared weights, and the starting loss is measured on those. A step moves every weight and bias down the slope that was measured at the run's current weights, by the scheduled rate.
 - **Stable.** A cell becomes stable only if its own run took every step, and after each one the loss was finite and within the multiple. It becomes diverged only if its own run diverged.
 - **Ruled out.** A cell is inferred, cut short or overruled only if a recorded divergence has a peak no higher and a warmup no shorter. Those three mean that it was waiting, running or finished at the time.
@@ -68,6 +69,8 @@ If either of these fails, the program panics and prints no table.
 - A search returns the grid that it was given, with the same stable cells as training every cell alone. Tests try generated grids, and many simulated orders of threads.
 - Runs overlap, and one is stopped while it's under way. On real threads, there's one job for each core unless `--jobs` is given.
 - The loss and its gradient, against a plain version and numerical slopes.
+- The first row: with `--header yes` what it holds doesn't change the result, with `--header no` it's read as a later row would be, and without the option it's guessed or refused as above.
+- Each option is refused if it's given twice.
 - Reading the options and the dataset, the default multiple of 10, and making the starting weights from the shape and seed.
 - A search that wouldn't fit in memory is refused, and one that has room isn't.
 - The table's layout, the step in `diverged@N`, and the log, where each divergence's lines stay together.

@@ -34,8 +34,22 @@ Problem is Shown {
 
 // Every row needs `width` columns. The first may be a header, which is guessed if `header` is none.
 pub fn parse(text: Str, width: Width, header: Header? = none) -> Dataset {
+  // It reads to the end, where the last call finds no row. If the user has said whether there is a
+  // header, every other row gives an example.
+  claim if succeeds { last csv.Reader.next returned false }
+  claim if succeeds and header is some(said) {
+    holds_rows(result.numbers, width, csv.Reader.next.calls.size - 1, said)
+  }
+
   var reader = csv.reader(text, ','), numbers = List<F64>(), is_first_row = true
   while next_row(edit reader) {
+    invariant is_first_row == (csv.Reader.next.calls.size == 0)
+    invariant if is_first_row {
+      numbers.size == 0
+    } else if header is some(said) {
+      holds_rows(numbers, width, csv.Reader.next.calls.size, said)
+    }
+
     if is_first_row and header is none and is_column_numbers(reader.row) {
       fail Problem.ambiguous_first_row(reader.line)
     }
@@ -52,6 +66,10 @@ pub fn parse(text: Str, width: Width, header: Header? = none) -> Dataset {
 
   if numbers.is_empty() { fail Problem.no_examples }
   Dataset { width, numbers }
+}
+
+spec fn holds_rows(numbers: [F64], width: Int, row_count: Int, header: Header) -> Bool {
+  numbers.size == width * if header is :yes { row_count - 1 } else { row_count }
 }
 
 fn next_row(edit reader: csv.Reader) -> Bool {

@@ -18,6 +18,14 @@ const out_of_memory: u8 = 102  // The runtime ends with this code too, if an all
 
 fn main() -> u8 {
   // The search is the one that the command line asked for.
+  claim before dataset.parse(text, width, header) {
+    last cli.read<Options> returned given
+      and last io.read_text returned contents
+      and text == contents
+      and width == given.layers.shape.example_width()
+      and header == given.header
+  }
+
   claim before Network.new(shape, seed) {
     last cli.read<Options> returned given and shape == given.layers.shape and seed == given.seed
   }
