@@ -25,7 +25,7 @@ Finds the highest stable peak learning rate for each warmup length. It trains a 
 The stable cells are the same every time. Which mark an unstable cell gets can depend on timing. Each divergence is logged on standard error, followed by the cells that it rules out.
 
 - **The dataset** is a CSV file of numbers, with an optional header. Each row has an example's inputs and then its targets.
-- **`--header yes`** skips the first row, whatever its cells hold. It still needs the right number of columns, and an example after it. **`--header no`** makes it an example, which is checked like any other. Later rows are always examples.
+- **`--header yes`** skips the first row, whatever its cells hold. That row must still be valid CSV and UTF-8, with the right number of columns and an example after it. **`--header no`** makes it an example, which is checked like any other. Later rows are always examples.
 - **Without `--header`,** the first row is skipped if it has a name and no number. It's refused if it has three or more columns and reads exactly `0,1,2` and so on, apart from spaces and CSV quotes. That guess has a limit: any other header of numbers, such as `0,1` or `1,2,3`, is trained on, and a first example that holds only words, such as `NA,NA,NA`, is skipped.
 - **The network** is fully connected, with tanh in its hidden layers and a linear output. `--shape` gives the widths from inputs to outputs, and `--seed` picks the starting weights, which all runs share.
 - **A step** is plain gradient descent on the mean squared error of the whole dataset.

@@ -208,6 +208,18 @@ test "a first row of words is refused if it's said to be an example" with scenar
   })
 }
 
+test "a first row has to be CSV and UTF-8, even if it's said to be a header" with scenarios {
+  latin_1_name: List<u8> = [0xb5]
+  row = each(concat([`x,y"y,z`]), concat([`"0", "1", "2"`]), concat(["x,y,", latin_1_name]))
+  with_tool(() => {
+    scenarios.write_file("data.csv", concat([row, "\n0,0,1\n"]))
+    result =
+      run_command("data.csv --header yes --shape 2,1 --seed 1 --steps 1 --warmups 0 --peaks 1")
+    expect result.exit_code == 2 and result.stdout == ""
+    expect result.stderr.contains(if row.is_ascii() { "quote" } else { "UTF-8" })
+  })
+}
+
 // The log has the loss at each divergence, so a whole result shows which examples were trained on.
 test "--header decides whether the first row counts, whatever it holds" (cells: [Spelling; 3])
     with scenarios {
