@@ -2,9 +2,10 @@
 import ./schedule { Cell, Peak, Warmup }
 import ./training { Divergence }
 
+// A cell has a run for each seed. It's running from when the first begins until the last finishes.
 pub type Status = waiting | running | finished | diverged(Divergence) | ruled_out(Timing)
 
-// Whether a cell was ruled out before, during or after its run.
+// Whether a cell was ruled out before, during or after its runs.
 pub type Timing = inferred | cut_short | overruled
 
 pub fn Status.label(self) -> Text {
@@ -30,10 +31,35 @@ pub data Entry { cell: Cell, status: Status }
 // The place of an entry on its board.
 pub type Id = Size
 
-// `entries` are in the order in which they start, and none before `next` is waiting.
-pub type Board { pub readonly entries: List<Entry>, next: Size = 0 }
-  claim @next <= @entries.size
-  claim every id in 0..@next { @entries[id].status is not :waiting }
+// The place of a seed among the search's seeds, counting from the lowest.
+pub type SeedId = Size
+
+pub type SeedCount = Int where it >= 1
+
+// How far a cell's runs have got. They begin in the order of their seeds, and only those that a job
+// holds or has stopped are listed, so the board doesn't grow with the number of seeds.
+type Progress { begun: Size = 0, unfinished: List<SeedId> = [] }
+  claim every seed in @unfinished { seed < @begun }
+
+spec fn Progress.has_finished(self, seed: Int) -> Bool {
+  seed < @begun and every other in @unfinished { other != seed }
+}
+
+// `entries` are in the order in which they start, and none before `next` has a run that's waiting.
+// `progress` has an item for each entry.
+pub type Board {
+  pub readonly entries: List<Entry>,
+  pub readonly seed_count: SeedCount,
+  progress: List<Progress>,
+  next: Size = 0,
+}
+  claim @next <= @entries.size == @progress.size
+  claim every id in 0..@next {
+    not has_waiting_run(@entries[id], @progress[id], @seed_count)
+  }
+
+  // The marks say truly how far each cell's runs got.
+  claim every id, entry in @entries { describes(entry.status, @progress[id], @seed_count) }
 
   // No cell is on the board twice.
   claim every later in 0..@entries.size {
@@ -50,9 +76,10 @@ pub type Board { pub readonly entries: List<Entry>, next: Size = 0 }
     if entry.status is :waiting | :running | :finished { not is_dominated(entry.cell, @entries) }
   }
 
-  // The grid stays the same, and a cell only becomes finished when its run says so.
+  // The grid stays the same, and a cell or a run only becomes finished when a run says so.
   claim every method {
     @entries.size == (old @entries).size
+      and @seed_count == old @seed_count
       and every id, entry in @entries { identical(entry.cell, (old @entries)[id].cell) }
   }
   claim every method except [finish] {
@@ -60,11 +87,36 @@ pub type Board { pub readonly entries: List<Entry>, next: Size = 0 }
       if entry.status is :finished { (old @entries)[id].status is :finished }
     }
   }
+  claim every method except [finish] {
+    every id, runs in @progress {
+      every seed in 0..@seed_count {
+        runs.has_finished(seed) == (old @progress)[id].has_finished(seed)
+      }
+    }
+  }
 
-  // The marks say truly how far each run got, and a settled cell never runs again.
+  // A run only begins when it's handed out.
+  claim every method except [start_next] {
+    every id, runs in @progress { runs.begun == (old @progress)[id].begun }
+  }
+
+  // A settled cell never runs again, and its first divergence is never replaced.
   claim every method {
     every id, entry in @entries { may_become((old @entries)[id].status, entry.status) }
   }
+
+spec fn has_waiting_run(entry: Entry, runs: Progress, seed_count: Int) -> Bool {
+  entry.status is :waiting | :running and runs.begun < seed_count
+}
+
+spec fn describes(status: Status, runs: Progress, seed_count: Int) -> Bool {
+  have_all_finished = every seed in 0..seed_count { runs.has_finished(seed) }
+  runs.begun <= seed_count and match status {
+    :waiting | :ruled_out(:inferred) => runs.begun == 0
+    :finished | :ruled_out(:overruled) => have_all_finished
+    :running | :ruled_out(:cut_short) | :diverged(_) => runs.begun > 0 and not have_all_finished
+  }
+}
 
 spec fn may_become(earlier: Status, later: Status) -> Bool {
   identical(later, earlier) or match earlier {
@@ -93,8 +145,9 @@ fn dominates(diverged: Cell, cell: Cell) -> Bool {
 
 // Low peaks start first, and long warmups first among those. So each cell starts after all the
 // cells that could rule it out, and as little work as possible is wasted.
-pub fn Board.new(warmups: [Warmup], peaks: [Peak]) -> Board {
+pub fn Board.new(warmups: [Warmup], peaks: [Peak], seed_count: SeedCount = 1) -> Board {
   claim every entry in result.entries { entry.status is :waiting }
+  claim result.seed_count == seed_count
 
   // It holds each cell that was asked for, and no other.
   claim every warmup in warmups {
@@ -117,30 +170,48 @@ pub fn Board.new(warmups: [Warmup], peaks: [Peak]) -> Board {
   cells.sort_by(cell => (cell.peak, -cell.warmup))
   cells.dedup()
   prove every cell in asked { cells.has(cell) }
-  Board { entries: cells.map(cell => Entry { cell, status: :waiting }) }
+  Board {
+    entries: cells.map(cell => Entry { cell, status: :waiting }),
+    seed_count,
+    progress: cells.map(_ => Progress {}),
+  }
 }
 
-// Marks the next waiting cell as running.
-pub fn Board.start_next(edit self) -> (Id, Cell)? {
-  claim (result is none) == (old @entries).all(entry => entry.status is not :waiting)
-  claim if result is some((id, cell)) {
+// Begins the next run that's waiting, and marks its cell as running.
+pub fn Board.start_next(edit self) -> (Id, Cell, SeedId)? {
+  claim (result is none) == every id, entry in old @entries {
+    not has_waiting_run(entry, (old @progress)[id], @seed_count)
+  }
+
+  // It's the lowest seed that hasn't begun, in the first cell that has one.
+  claim if result is some((id, cell, seed)) {
     id < @entries.size
-      and (old @entries)[id].status is :waiting
+      and has_waiting_run((old @entries)[id], (old @progress)[id], @seed_count)
       and @entries[id].status is :running
       and identical(@entries[id].cell, cell)
+      and seed == (old @progress)[id].begun
+      and @progress[id].begun == seed + 1
+      and every earlier in 0..id {
+        not has_waiting_run(@entries[earlier], @progress[earlier], @seed_count)
+      }
   }
 
   claim every other, entry in @entries {
-    identical(entry, (old @entries)[other]) or (result is some((id, _)) and id == other)
+    (identical(entry, (old @entries)[other]) and @progress[other] == (old @progress)[other])
+      or (result is some((id, _, _)) and id == other)
   }
 
   while @next < @entries.size {
     id = @next
-    @next += 1
-    if @entries[id].status is :waiting {
+    seed = @progress[id].begun
+    if @entries[id].status is :waiting | :running and seed < @seed_count {
       @entries[id].status = :running
-      return (id, @entries[id].cell)
+      @progress[id].begun += 1
+      @progress[id].unfinished.push(seed)
+      return (id, @entries[id].cell, seed)
     }
+
+    @next += 1
   }
 
   none
@@ -157,7 +228,7 @@ pub fn Board.is_running(self, id: Id) -> Bool {
 
   claim result == (@entries[id].status is :running)
 
-  // A run is never cleared for a step once a divergence dominates it.
+  // No seed's run is cleared for a step once a divergence dominates its cell, or is in that cell.
   claim if is_dominated(@entries[id].cell, @entries) { not result }
 
   @entries[id].status is :running
@@ -167,16 +238,35 @@ pub fn Board.is_settled(self) -> Bool {
   @entries.all(entry => entry.status is not :waiting | :running)
 }
 
-// A cell that was cut short during its last step stays cut short.
-pub fn Board.finish(edit self, id: Id) {
+// Records that one seed's run took every step. A cell that was settled during that run's last step
+// stays as it is.
+pub fn Board.finish(edit self, id: Id, seed: SeedId) {
   require id < @entries.size
 
-  claim if (old @entries)[id].status is :running { @entries[id].status is :finished }
-  claim every other, entry in @entries {
-    if other != id { identical(entry, (old @entries)[other]) }
+  // It finishes this run, and no other.
+  claim if (old @entries)[id].status is :running and seed < (old @progress)[id].begun {
+    @progress[id].has_finished(seed)
   }
 
-  if @entries[id].status is :running { @entries[id].status = :finished }
+  claim every other in 0..@seed_count {
+    if other != seed {
+      @progress[id].has_finished(other) == (old @progress)[id].has_finished(other)
+    }
+  }
+
+  claim if (old @entries)[id].status is :running { @entries[id].status is :running | :finished }
+  claim every other, entry in @entries {
+    if other != id {
+      identical(entry, (old @entries)[other]) and @progress[other] == (old @progress)[other]
+    }
+  }
+
+  if @entries[id].status is not :running { return }
+
+  // `retain` would keep the list's memory, for every finished cell of a large grid.
+  edit runs = @progress[id]
+  runs.unfinished = runs.unfinished.filter(other => other != seed)
+  if runs.begun == @seed_count and runs.unfinished.is_empty() { @entries[id].status = :finished }
 }
 
 // Returns the entries that this divergence is the first to rule out.

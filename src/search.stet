@@ -1,7 +1,7 @@
 // Trains the cells of a board on several threads at once.
 import cores
 import logging
-import ./board { Board, Entry, Id }
+import ./board { Board, Entry, Id, SeedId }
 import ./schedule { Cell }
 import ./training { Divergence, Run, Setup }
 
@@ -40,9 +40,9 @@ fn train_all(setup: Setup, jobs: Jobs) {
   claim train_waiting.calls.size == jobs
 
   // Each run trains the cell that the board handed out.
-  claim before train(trained_setup, id, cell) {
+  claim before train(trained_setup, id, cell, seed) {
     identical(trained_setup, setup)
-      and any Cells.start_next returned started { identical(started, some((id, cell))) }
+      and any Cells.start_next returned started { identical(started, some((id, cell, seed))) }
   }
 
   cores.each(jobs, _ => train_waiting(setup))
@@ -50,14 +50,17 @@ fn train_all(setup: Setup, jobs: Jobs) {
 
 // This is one job's work.
 fn train_waiting(setup: Setup) {
-  // It trains every cell that it starts, and only stops when none is waiting.
-  claim after Cells.start_next returned some((started, _)) { train(id: started) returned _ }
+  // It trains every run that it starts, and only stops when none is waiting.
+  claim after Cells.start_next returned some((started, _, started_seed)) {
+    train(id: started, seed: started_seed) returned _
+  }
+
   claim last Cells.start_next returned none
 
-  while Cells.start_next() is some((id, cell)) { train(setup, id, cell) }
+  while Cells.start_next() is some((id, cell, seed)) { train(setup, id, cell, seed) }
 }
 
-fn train(setup: Setup, id: Id, cell: Cell) {
+fn train(setup: Setup, id: Id, cell: Cell, seed: SeedId) {
   // There's one run, which starts from the weights that all runs share.
   claim before Run.new(shared_setup, _) { identical(shared_setup, setup) and Run.new never called }
 
@@ -80,12 +83,15 @@ fn train(setup: Setup, id: Id, cell: Cell) {
       and identical(outcome, some(:diverged(divergence)))
   }
 
-  claim before Cells.finish(finished) {
-    finished == id and Run.step.calls.size == setup.steps and last Run.step returned some(:finished)
+  claim before Cells.finish(finished, finished_seed) {
+    finished == id
+      and finished_seed == seed
+      and Run.step.calls.size == setup.steps
+      and last Run.step returned some(:finished)
   }
 
-  // It never leaves its cell running.
-  claim Cells.finish(id) called
+  // It never leaves its run open in a cell that's still running.
+  claim Cells.finish(id, seed) called
     or Cells.record_divergence(id) called
     or last Cells.is_running(id) returned false
 
@@ -93,7 +99,7 @@ fn train(setup: Setup, id: Id, cell: Cell) {
   while Cells.is_running(id) {
     outcome = run.step() else continue
     match outcome {
-      :finished => Cells.finish(id)
+      :finished => Cells.finish(id, seed)
       :diverged(divergence) => record_divergence(id, cell, divergence)
     }
 

@@ -125,12 +125,12 @@ test "a cell is logged below a divergence that rules it out, even if two come at
 
 test "a run that's cut short takes no step, and records nothing"
     with Cells = Board([0], [1.5, 3.0]) {
-  (low, low_cell) = Cells.start_next() else panic("there are two cells")
-  (high, high_cell) = Cells.start_next() else panic("there are two cells")
-  train(parabola(4), low, low_cell)
+  (low, low_cell, seed) = Cells.start_next() else panic("there are two cells")
+  (high, high_cell, _) = Cells.start_next() else panic("there are two cells")
+  train(parabola(4), low, low_cell, seed)
 
   asked = Cells.is_running.calls.size
-  train(parabola(4), high, high_cell)
+  train(parabola(4), high, high_cell, seed)
   expect Cells.is_running.calls.size == asked + 1
 
   // It may have been in the middle of a step that diverged.
@@ -160,8 +160,8 @@ Rival is Cells {
     @grid.record_divergence(id, divergence)
   }
 
-  fn start_next(edit self) -> (Id, Cell)? { @grid.start_next() }
-  fn finish(edit self, id: Id) { @grid.finish(id) }
+  fn start_next(edit self) -> (Id, Cell, SeedId)? { @grid.start_next() }
+  fn finish(edit self, id: Id, seed: SeedId) { @grid.finish(id, seed) }
   fn snapshot(self) -> Board { @grid }
 }
 
