@@ -1,5 +1,6 @@
 // The state of every cell in the grid, and what a divergence means for the others.
 import ./schedule { Cell, Peak, Warmup }
+import ./seeds { SeedCount, SeedId }
 import ./training { Divergence }
 
 // A cell has a run for each seed. It's running from when the first begins until the last finishes.
@@ -30,11 +31,6 @@ pub data Entry { cell: Cell, status: Status }
 
 // The place of an entry on its board.
 pub type Id = Size
-
-// The place of a seed among the search's seeds, counting from the lowest.
-pub type SeedId = Size
-
-pub type SeedCount = Int where it >= 1
 
 // How far a cell's runs have got. They begin in the order of their seeds, and only those that a job
 // holds or has stopped are listed, so the board doesn't grow with the number of seeds.

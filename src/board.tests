@@ -1,4 +1,4 @@
-const blow_up = Divergence { step: 1, loss: 99.0 }
+const blow_up = Divergence { seed: 0, step: 1, loss: 99.0 }
 
 fn Board.start(edit self) -> Id { (@start_next() else panic("a cell is waiting")).0 }
 

@@ -6,10 +6,10 @@ import runtime
 import ./board { Board }
 import ./dataset { Dataset }
 import ./memory
-import ./network { Network, Shape }
 import ./options { Options }
 import ./report
 import ./search
+import ./seeds { Seeds }
 import ./training { Setup }
 
 const bad_input: u8 = 2
@@ -26,18 +26,14 @@ fn main() -> u8 {
       and header == given.header
   }
 
-  claim before Network.new(shape, seed) {
-    last cli.read<Options> returned given and shape == given.layers.shape and seed == given.seed
-  }
-
-  claim before Setup.of(examples, network, steps, max_growth) {
+  claim before Setup.new(examples, shape, seeds, steps, max_growth) {
     last cli.read<Options> returned given
+      and shape == given.layers.shape
+      and seeds.numbers == [given.seed]
       and steps == given.steps
       and max_growth == given.max_growth
       and last dataset.parse returned parsed
       and identical(examples, parsed)
-      and last Network.new returned seeded
-      and identical(network, seeded)
   }
 
   claim before Board.new(warmups, peaks) {
@@ -47,10 +43,11 @@ fn main() -> u8 {
   }
 
   claim before search.search(setup, grid, _) {
-    last Setup.of returned made
-      and identical(made, some(setup))
+    last Setup.new returned made
+      and identical(made, setup)
       and last Board.new returned fresh
       and identical(grid, fresh)
+      and grid.seed_count == setup.starts.size
   }
 
   // It only returns 0 once it has printed the table of that search, and nothing else. `--help` ends
@@ -69,18 +66,20 @@ fn main() -> u8 {
     return io.report(bad_input, "warmup-finder: {given.dataset.text()}: {e}")
   }
 
-  grid = Board(given.warmups.items, given.peaks.items)
+  seeds = Seeds.of([given.seed]) else panic("there's a seed")
+  grid = Board(given.warmups.items, given.peaks.items, seeds.numbers.size)
   jobs = given.jobs else cores.count()
   runs = min(jobs, grid.entries.size)
   memory.check_room(shape, examples, runs, runtime.read(:memory_limit)) catch e {
     return io.report(out_of_memory, "warmup-finder: {e}, so use a smaller --shape or fewer --jobs")
   }
 
-  setup = Setup.of(examples, Network(shape, given.seed), given.steps, given.max_growth)
-    else return io.report(
+  setup = Setup(examples, shape, seeds, given.steps, given.max_growth) catch _ {
+    return io.report(
       bad_input,
       "warmup-finder: the loss isn't finite even before training, so scale the dataset down",
     )
+  }
 
   settled = search.search(setup, grid, jobs)
   io.write_stdout(report.render(settled)) catch e {

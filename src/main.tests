@@ -1,9 +1,7 @@
 // These tests run the real main on a simulated machine.
 import server/scenarios { CommandResult, run_command }
-import ./samples { Spelling, setup_for, train_alone }
+import ./samples { Spelling, exclusive_or, setup_for, train_alone }
 import ./schedule { Cell }
-
-const exclusive_or = "a,b,a xor b\n0,0,0\n0,1,1\n1,0,1\n1,1,0\n"
 
 fn with_tool(scene: fn()) {
   scenarios.run(
@@ -74,7 +72,7 @@ test "a run diverges above ten times its starting loss, unless another multiple 
 
 // The slow way: train every cell, and then take the peaks that have no divergence at or below them.
 fn answers_from_every_run(seed: Int) -> List<Text> {
-  setup = setup_for(exclusive_or, [2, 3, 1], seed, 30, 2.0) else panic("the loss is finite")
+  setup = setup_for(exclusive_or, [2, 3, 1], [seed], 30, 2.0)
   var found: List<Text> = ["none", "none"]
   for peak in [0.5, 0.6, 0.7, 0.8] {
     if train_alone(setup, Cell { warmup: 10, peak }) != :finished { break }

@@ -1,28 +1,37 @@
 import ./dataset
-import ./network { Network, Shape }
+import ./network { Shape }
 import ./schedule { Cell, Step }
+import ./seeds { SeedId, Seeds }
 import ./training { Growth, Outcome, Run, Setup }
 
 pub fn setup_for(
   csv: Str,
   widths: [dataset.Width],
-  seed: Int,
+  numbers: [Int],
   steps: Step,
   max_growth: Growth,
-) -> Setup? {
+) -> Setup {
   shape = Shape.of(widths) else panic("that's a shape")
   examples = dataset.parse(csv, shape.example_width())
-  Setup.of(examples, Network.new(shape, seed), steps, max_growth)
+  seeds = Seeds.of(numbers) else panic("there's a seed")
+  Setup(examples, shape, seeds, steps, max_growth)
 }
 
 // With an input of 0, only the bias learns, whatever the seed. The loss starts at 1, and a step
 // multiplies it by (1 - 2 * rate)^2, so it grows at any rate above 1.
 pub fn parabola(steps: Step, max_growth: Growth = 10.0) -> Setup {
-  setup_for("0,1", [1, 1], 0, steps, max_growth) else panic("the loss is 1")
+  setup_for("0,1", [1, 1], [0], steps, max_growth) catch _ { panic("the loss is 1") }
 }
 
-pub fn train_alone(setup: Setup, cell: Cell) -> Outcome {
-  var run = Run(setup, cell)
+pub const exclusive_or = "a,b,a xor b\n0,0,0\n0,1,1\n1,0,1\n1,1,0\n"
+
+// Here the seed matters. With a warmup of 5 and a peak of 1, seed 2 finishes and seed 4 diverges.
+pub fn xor_with(seeds: [Int]) -> Setup {
+  setup_for(exclusive_or, [2, 2, 1], seeds, 10, 10.0) catch _ { panic("the loss is finite") }
+}
+
+pub fn train_alone(setup: Setup, cell: Cell, seed: SeedId = 0) -> Outcome {
+  var run = Run(setup, cell, seed)
   loop {
     if run.step() is some(outcome) { return outcome }
   }

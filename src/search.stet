@@ -1,8 +1,9 @@
 // Trains the cells of a board on several threads at once.
 import cores
 import logging
-import ./board { Board, Entry, Id, SeedId }
+import ./board { Board, Entry, Id }
 import ./schedule { Cell }
+import ./seeds { SeedId }
 import ./training { Divergence, Run, Setup }
 
 // `cores.each` can't start more threads than this.
@@ -12,9 +13,11 @@ locked port Cells = Board { start_next, is_running, finish, record_divergence, s
 
 // Returns the board once every cell is settled.
 pub fn search(setup: Setup, take grid: Board, jobs: Jobs) -> Board {
+  require grid.seed_count == setup.starts.size
+
   claim every entry in result.entries { entry.status is not :waiting | :running }
 
-  // Nothing but a cell's run settles it.
+  // Nothing but a cell's runs settle it.
   claim never uses Cells.start_next except [train_waiting]
   claim never uses train except [train_waiting]
   claim never uses Cells.finish except [train]
@@ -39,7 +42,7 @@ pub fn search(setup: Setup, take grid: Board, jobs: Jobs) -> Board {
 fn train_all(setup: Setup, jobs: Jobs) {
   claim train_waiting.calls.size == jobs
 
-  // Each run trains the cell that the board handed out.
+  // Each run trains the cell and the seed that the board handed out.
   claim before train(trained_setup, id, cell, seed) {
     identical(trained_setup, setup)
       and any Cells.start_next returned started { identical(started, some((id, cell, seed))) }
@@ -61,17 +64,20 @@ fn train_waiting(setup: Setup) {
 }
 
 fn train(setup: Setup, id: Id, cell: Cell, seed: SeedId) {
-  // There's one run, which starts from the weights that all runs share.
-  claim before Run.new(shared_setup, _) { identical(shared_setup, setup) and Run.new never called }
+  // There's one run, which starts from this seed's weights.
+  claim before Run.new(shared_setup, _, run_seed) {
+    identical(shared_setup, setup) and run_seed == seed and Run.new never called
+  }
 
   // The board is asked again before every step.
   claim before Run.step(run) {
     identical(run.cell, cell)
+      and identical(run.start, setup.starts[seed])
       and last Cells.is_running(id) returned true
       and Cells.is_running.calls.size == Run.step.calls.size + 1
   }
 
-  // The board is only told what this cell's own run found.
+  // The board is only told what this run found.
   claim before record_divergence(diverged, _, _) {
     diverged == id and last Run.step returned some(:diverged(_))
   }
@@ -95,7 +101,7 @@ fn train(setup: Setup, id: Id, cell: Cell, seed: SeedId) {
     or Cells.record_divergence(id) called
     or last Cells.is_running(id) returned false
 
-  var run = Run(setup, cell)
+  var run = Run(setup, cell, seed)
   while Cells.is_running(id) {
     outcome = run.step() else continue
     match outcome {

@@ -134,7 +134,7 @@ test "a run that's cut short takes no step, and records nothing"
   expect Cells.is_running.calls.size == asked + 1
 
   // It may have been in the middle of a step that diverged.
-  record_divergence(high, high_cell, Divergence { step: 1, loss: 25.0 })
+  record_divergence(high, high_cell, Divergence { seed: 0, step: 1, loss: 25.0 })
   expect labels(Cells.snapshot()) == "diverged@2 cut-short"
   expect Log.lines == [
     "info: diverged warmup=0 peak=1.5 step=2 loss=16",
@@ -149,7 +149,7 @@ locked type Rival { grid: Board, steps_left: Int }
 Rival is Cells {
   fn is_running(edit self, id: Id) -> Bool {
     if @steps_left == 0 {
-      _ = @grid.record_divergence(0, Divergence { step: 1, loss: 99.0 })
+      _ = @grid.record_divergence(0, Divergence { seed: 0, step: 1, loss: 99.0 })
     }
 
     @steps_left -= 1

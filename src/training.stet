@@ -1,48 +1,79 @@
-// Trains one cell's model, a step at a time, and says whether it has diverged.
+// Trains one seed's model in one cell, a step at a time, and says whether it has diverged.
 import ./dataset { Dataset }
-import ./network { Measurement, Network }
+import ./network { Measurement, Network, Shape }
 import ./schedule { Cell, Step }
+import ./seeds { SeedId, Seeds }
 
 // How many times its starting value the loss may reach.
 pub type Growth = F64 where it >= 1.0 and it.is_finite(), "must be at least 1"
 
-// What all runs share. They start from the same weights, so only their rates differ.
+// Where all of one seed's runs start from, so that only their rates differ.
+pub type Start { pub readonly seed: Int, network: Network, measurement: Measurement }
+
+// What all runs share. `starts` has an item for each seed, from the lowest up.
 pub type Setup {
   examples: Dataset,
-  network: Network,
-  start: Measurement,
+  pub readonly starts: List<Start>,
   pub readonly steps: Step,
   pub readonly max_growth: Growth,
 }
-  // The starting loss is that of the starting weights.
-  claim identical(@start, @network.measure(@examples))
-  claim @start.loss.is_finite()
+  claim @starts.size >= 1
 
-// Returns none if the loss isn't finite to begin with, since no rate would be to blame for that.
-pub fn Setup.of(
-  take examples: Dataset,
-  take network: Network,
-  steps: Step,
-  max_growth: Growth,
-) -> Setup? {
-  claim (result is not none) == network.measure(examples).loss.is_finite()
-  claim if result is some(setup) {
-    identical(setup.examples, examples)
-      and identical(setup.network, network)
-      and setup.steps == steps
-      and setup.max_growth == max_growth
+  // Each seed's starting loss is that of its own starting weights.
+  claim every start in @starts {
+    identical(start.measurement, start.network.measure(@examples))
+      and start.measurement.loss.is_finite()
   }
 
-  start = network.measure(examples)
-  if not start.loss.is_finite() { return none }
-  Setup { examples, network, start, steps, max_growth }
+// This seed's loss isn't finite to begin with, and no rate would be to blame for that.
+pub data BadStart { seed: Int }
+
+pub fn Setup.new(
+  take examples: Dataset,
+  shape: Shape,
+  seeds: Seeds,
+  steps: Step,
+  max_growth: Growth,
+) -> Setup {
+  claim succeeds
+    == every seed in seeds.numbers { Network(shape, seed).measure(examples).loss.is_finite() }
+
+  // A refusal names the lowest seed that's at fault.
+  claim if fails BadStart { seed: named } {
+    seeds.numbers.has(named)
+      and not Network(shape, named).measure(examples).loss.is_finite()
+      and every seed in seeds.numbers {
+        if seed < named { Network(shape, seed).measure(examples).loss.is_finite() }
+      }
+  }
+
+  claim if succeeds {
+    identical(result.examples, examples)
+      and result.steps == steps
+      and result.max_growth == max_growth
+      and result.starts.size == seeds.numbers.size
+      and every at, start in result.starts {
+        start.seed == seeds.numbers[at] and identical(start.network, Network(shape, start.seed))
+      }
+  }
+
+  var starts = List<Start>()
+  for seed in seeds.numbers {
+    network = Network(shape, seed)
+    measurement = network.measure(examples)
+    if not measurement.loss.is_finite() { fail BadStart { seed } }
+    starts.push(Start { seed, network, measurement })
+  }
+
+  Setup { examples, starts, steps, max_growth }
 }
 
-pub data Divergence { step: Step, loss: F64 }
+pub data Divergence { seed: Int, step: Step, loss: F64 }
 pub type Outcome = finished | diverged(Divergence)
 
 pub type Run {
   setup: read Setup,
+  pub readonly start: read Start,
   pub readonly cell: Cell,
   network: Network,
   measurement: Measurement,
@@ -58,11 +89,15 @@ pub type Run {
     if (old self).outcome is not none { identical(self, old self) }
   }
 
-pub fn Run.new(setup: Setup, cell: Cell) -> Run {
-  claim result.cell == cell and result.steps_taken == 0 and result.outcome is none
-  claim identical(result.setup, setup) and identical(result.network, setup.network)
+pub fn Run.new(setup: Setup, cell: Cell, seed: SeedId) -> Run {
+  require seed < setup.starts.size
 
-  Run { setup, cell, network: setup.network, measurement: setup.start }
+  claim result.cell == cell and result.steps_taken == 0 and result.outcome is none
+  claim identical(result.setup, setup) and identical(result.start, setup.starts[seed])
+  claim identical(result.network, setup.starts[seed].network)
+
+  start = setup.starts[seed]
+  Run { setup, start, cell, network: start.network, measurement: start.measurement }
 }
 
 // The loss is judged after the weights move, so the last step of the budget can diverge too.
@@ -79,16 +114,18 @@ pub fn Run.step(edit self) -> Outcome? {
   }
 
   claim every Network.descend(moved, _, _) returned _ { identical(@network, moved) }
-  claim identical(@setup, old @setup)
+  claim identical(@setup, old @setup) and identical(@start, old @start)
   claim if @outcome is some(:diverged(divergence)) {
-    divergence.step == @steps_taken and identical(divergence.loss, @measurement.loss)
+    divergence.seed == @start.seed
+      and divergence.step == @steps_taken
+      and identical(divergence.loss, @measurement.loss)
   }
 
   claim before Network.measure(_, _) { Network.descend called }
   claim last Network.measure returned latest and identical(latest.loss, @measurement.loss)
   claim (@outcome is some(:diverged(_)))
     == (not @measurement.loss.is_finite()
-      or @measurement.loss > @setup.max_growth * @setup.start.loss)
+      or @measurement.loss > @setup.max_growth * @start.measurement.loss)
 
   step = @steps_taken + 1
   @network.descend(@measurement, @cell.rate_at(step))
@@ -96,8 +133,8 @@ pub fn Run.step(edit self) -> Outcome? {
   @steps_taken = step
 
   loss = @measurement.loss
-  if not loss.is_finite() or loss > @setup.max_growth * @setup.start.loss {
-    @outcome = :diverged(Divergence { step, loss })
+  if not loss.is_finite() or loss > @setup.max_growth * @start.measurement.loss {
+    @outcome = :diverged(Divergence { seed: @start.seed, step, loss })
   } else if step == @setup.steps {
     @outcome = :finished
   }

@@ -1,4 +1,4 @@
-import ./samples { parabola, setup_for, train_alone }
+import ./samples { parabola, setup_for, train_alone, xor_with }
 
 test "a run whose loss never grows finishes" {
   expect train_alone(parabola(100), Cell { warmup: 0, peak: each(0.01, 0.5, 1.0) }) == :finished
@@ -8,35 +8,53 @@ test "a run whose loss never grows finishes" {
 const too_fast = Cell { warmup: 0, peak: 1.5 }
 
 test "a run diverges at the first step that takes its loss past the multiple" {
-  expect train_alone(parabola(100, 15.9), too_fast) == :diverged(Divergence { step: 2, loss: 16.0 })
-  expect train_alone(parabola(100, 16.0), too_fast) == :diverged(Divergence { step: 3, loss: 64.0 })
+  expect train_alone(parabola(100, 15.9), too_fast)
+    == :diverged(Divergence { seed: 0, step: 2, loss: 16.0 })
+  expect train_alone(parabola(100, 16.0), too_fast)
+    == :diverged(Divergence { seed: 0, step: 3, loss: 64.0 })
 }
 
 test "the last step can diverge, but none is taken beyond the budget" {
-  expect train_alone(parabola(2), too_fast) == :diverged(Divergence { step: 2, loss: 16.0 })
+  expect train_alone(parabola(2), too_fast)
+    == :diverged(Divergence { seed: 0, step: 2, loss: 16.0 })
   expect train_alone(parabola(1), too_fast) == :finished
 }
 
 // The rates are 0.75, 1.5, 1.5 and 1.5, so the losses are 0.25, 1, 4 and 16.
 test "a run follows its warmup" {
   expect train_alone(parabola(100), Cell { warmup: 2, peak: 1.5 })
-    == :diverged(Divergence { step: 4, loss: 16.0 })
+    == :diverged(Divergence { seed: 0, step: 4, loss: 16.0 })
 }
 
 test "a loss that isn't finite diverges, even if the limit isn't finite either" {
-  setup = setup_for("0,2", [1, 1], 0, 5, F64.max_value()) else panic("the loss is 4")
+  setup = setup_for("0,2", [1, 1], [0], 5, F64.max_value())
   expect train_alone(setup, Cell { warmup: 0, peak: 1e300 })
-    == :diverged(Divergence { step: 1, loss: F64.infinity() })
+    == :diverged(Divergence { seed: 0, step: 1, loss: F64.infinity() })
 }
 
 test "a loss that isn't a number diverges" {
   // After one step, an output is the sum of infinities of opposite signs.
-  setup = setup_for("1e150,1e150,0\n1e150,-1e150,0", [2, 1], 0, 5, 10.0) else panic("it's finite")
+  setup = setup_for("1e150,1e150,0\n1e150,-1e150,0", [2, 1], [0], 5, 10.0)
   expect train_alone(setup, Cell { warmup: 0, peak: 1e300 })
-      is :diverged(Divergence { step: 1, loss })
+      is :diverged(Divergence { seed: 0, step: 1, loss })
     and loss.is_nan()
 }
 
 test "there's no setup if the loss isn't finite before training" {
-  expect setup_for("0,1e200", [1, 1], 0, 5, 10.0) is none
+  expect setup_for("0,1e200", [1, 1], [0], 5, 10.0) fails BadStart { seed: 0 }
+}
+
+// The loss is the square of 1.3e154 times the one weight, which is too large for seeds 9 and 16.
+test "a setup is refused for the lowest seed whose loss isn't finite" {
+  expect setup_for("1.3e154,0", [1, 1], [16, 1, 9], 5, 10.0) fails BadStart { seed: 9 }
+  expect setup_for("1.3e154,0", [1, 1], [16, 1], 5, 10.0) fails BadStart { seed: 16 }
+  expect setup_for("1.3e154,0", [1, 1], [1], 5, 10.0).starts.size == 1
+}
+
+test "a seed's run goes just as it would with no other seed" (seeds: [i16; 3]) {
+  together = xor_with(seeds.map(seed => Int(seed)))
+  cell = Cell { warmup: each(0, 5), peak: each(0.7, 1.0) }
+  for id, start in together.starts {
+    expect train_alone(together, cell, id) == train_alone(xor_with([start.seed]), cell)
+  }
 }
