@@ -1,7 +1,8 @@
 import sim { always }
 import system { FakeLog }
-import ./samples { parabola, train_alone }
+import ./samples { exclusive_or, parabola, setup_for, train_alone, xor_with }
 import ./schedule { Peak, Warmup }
+import ./seeds { SeedCount }
 
 with Log = FakeLog.new()
 
@@ -173,4 +174,95 @@ test "a run is stopped before whichever step follows the divergence" {
     expect labels(Cells.snapshot()) == "diverged@1 cut-short"
     expect clearances(1) == List.filled(steps_taken, true) + [false]
   }
+}
+
+fn xor_grid(seed_count: SeedCount) -> Board { Board([0, 5, 10], [0.5, 0.7, 1.0], seed_count) }
+
+type Seed = Int where -20 <= it <= 20
+type SeedList = List<Seed> where 1 <= it.size <= 4
+
+// Whether each seed's run in this cell finishes, if nothing stops it.
+fn finishes(setup: Setup, cell: Cell) -> List<Bool> {
+  List.filled_by(setup.starts.size, seed => train_alone(setup, cell, seed) == :finished)
+}
+
+test "with several seeds, a search agrees with training every run" (
+  seeds: SeedList,
+  extra_jobs: Count,
+) {
+  setup = xor_with(seeds.map(seed => seed))
+  grid = xor_grid(setup.starts.size)
+  diverging = grid.entries.map(entry => entry.cell).filter(cell => finishes(setup, cell).has(false))
+
+  settled = simulate(only: [], () => search(setup, grid, 1 + 2 * extra_jobs))
+  for Entry { cell, status } in settled.entries {
+    is_unstable = diverging.any(other => other.peak <= cell.peak and other.warmup >= cell.warmup)
+    expect (status is :finished) == not is_unstable
+    if status is :ruled_out(timing) {
+      expect has_divergence_above(settled.entries, cell)
+      if extra_jobs == 0 { expect timing is :inferred }
+    }
+
+    if status is :diverged(divergence) {
+      expect train_alone(xor_with([divergence.seed]), cell) == :diverged(divergence)
+      lowest = setup.starts[try finishes(setup, cell).find(false)].seed
+      if extra_jobs == 0 { expect divergence.seed == lowest }
+    }
+  }
+
+  expect Log.lines.size == settled.entries.count(entry => entry.status is not :finished)
+}
+
+test "no seed runs after another's divergence dominates its cell" with Cells = xor_grid(3) {
+  setup = xor_with([2, 4, 6])
+  jobs = each(2, 4, 9)
+  always(no_dominated_cell_runs, () => simulate(only: [], () => train_all(setup, jobs)))
+
+  grid = Cells.snapshot()
+  expect [0, 5, 10].map(warmup => grid.highest_stable_peak(warmup)) == [0.5, 0.7, 1.0]
+
+  // Calls overlap, so it's their indexes and not their places in the list that put them in order.
+  for record in Cells.record_divergence.calls {
+    diverged = grid.entries[record.args.id]
+    for asked in Cells.is_running.calls {
+      if has_divergence_above([diverged], grid.entries[asked.args.id].cell) {
+        expect asked.start_index < try record.end_index or asked.result == false
+      }
+    }
+  }
+
+  // In a stable cell, each of the three seeds was cleared for each of its ten steps.
+  for id, entry in grid.entries {
+    if entry.status is :finished { expect clearances(id) == List.filled(30, true) }
+  }
+}
+
+test "a cell's seeds run at once, and its first divergence stops the others"
+    with Cells = Board([0], [1.5], 3) {
+  setup = setup_for("0,1", [1, 1], [4, 5, 6], 4, 10.0)
+  runs = List.filled_by(3, _ => Cells.start_next() else panic("there are three runs"))
+  (id, cell, _) = runs[0]
+  for at in [1, 0, 2] { train(setup, id, cell, runs[at].2) }
+
+  // Seed 5 takes two steps and is asked once more for its record. The others take none.
+  expect clearances(id) == [true, true, true, false, false]
+
+  // Another seed may have been in the middle of a step that diverged.
+  record_divergence(id, cell, Divergence { seed: 4, step: 1, loss: 25.0 })
+  expect Cells.snapshot().entries[id].status
+    == :diverged(Divergence { seed: 5, step: 2, loss: 16.0 })
+  expect Log.lines.size == 1
+}
+
+// Both seeds finish with no warmup, but seed 10 diverges with one.
+test "a cell is only overruled if all of its seeds finished" with Cells = Board([0, 10], [0.7], 2) {
+  (order, expected) = each(([2, 3, 0, 1], "overruled"), ([2, 0, 1, 3], "cut-short"))
+  setup = setup_for(exclusive_or, [2, 3, 1], [3, 10], 30, 2.0)
+  runs = List.filled_by(4, _ => Cells.start_next() else panic("there are four runs"))
+  for at in order {
+    (id, cell, seed) = runs[at]
+    train(setup, id, cell, seed)
+  }
+
+  expect Log.lines[1..] == ["info: ruled out warmup=0 peak=0.7 status=\"{expected}\""]
 }
