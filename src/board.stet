@@ -9,7 +9,7 @@ pub type Status = waiting | running | finished | diverged(Divergence) | ruled_ou
 // Whether a cell was ruled out before, during or after its runs.
 pub type Timing = inferred | cut_short | overruled
 
-pub fn Status.label(self) -> Text {
+pub fn Status.label(self, seed_count: SeedCount) -> Text {
   claim (result == "stable") == (self is :finished)
   claim result.starts_with("diverged@") == (self is :diverged(_))
   claim (result == "inferred") == (self is :ruled_out(:inferred))
@@ -20,7 +20,8 @@ pub fn Status.label(self) -> Text {
     :waiting => "waiting"
     :running => "running"
     :finished => "stable"
-    :diverged(divergence) => "diverged@{divergence.step}"
+    :diverged(divergence) if seed_count == 1 => "diverged@{divergence.step}"
+    :diverged(divergence) => "diverged@{divergence.step}(seed={divergence.seed})"
     :ruled_out(:inferred) => "inferred"
     :ruled_out(:cut_short) => "cut-short"
     :ruled_out(:overruled) => "overruled"

@@ -3,7 +3,7 @@ import unicode
 import ./board { Board, Entry }
 import ./schedule { Cell, Peak, Warmup }
 
-const legend = """
+const one_seed_legend = """
   stable      ran every step without diverging
   diverged@N  ran, and diverged at step N
   inferred    never ran, because a divergence ruled it out
@@ -12,9 +12,19 @@ const legend = """
 
   """
 
+const several_seeds_legend = """
+  stable              every seed ran every step without diverging
+  diverged@N(seed=S)  seed S diverged at step N
+  inferred            no seed ran, because a divergence ruled it out
+  cut-short           was left unfinished, because a divergence ruled it out
+  overruled           every seed ran every step, but a divergence then ruled it out
+
+  """
+
 pub fn render(grid: Board) -> Text {
   claim result.starts_with(unicode.format_table(table_of(grid), []))
 
+  legend = if grid.seed_count == 1 { one_seed_legend } else { several_seeds_legend }
   "{unicode.format_table(table_of(grid), [])}\n{legend}"
 }
 
@@ -22,14 +32,14 @@ fn table_of(grid: Board) -> List<List<Text>> {
   // Every cell is shown.
   claim every entry in grid.entries {
     any row in result[1..] {
-      any column in 2..row.size { shows(result[0], row, column, entry) }
+      any column in 2..row.size { shows(result[0], row, column, grid, entry) }
     }
   }
 
   // Every mark is that of the cell which its row and column name.
   claim every row in result[1..] {
     every column in 2..row.size {
-      any entry in grid.entries { shows(result[0], row, column, entry) }
+      any entry in grid.entries { shows(result[0], row, column, grid, entry) }
     }
   }
 
@@ -45,7 +55,7 @@ fn table_of(grid: Board) -> List<List<Text>> {
   prove every at, warmup in warmups {
     every column, peak in peaks {
       every entry in grid.entries {
-        if entry.cell == Cell { warmup, peak } { shows(titles, rows[at], 2 + column, entry) }
+        if entry.cell == Cell { warmup, peak } { shows(titles, rows[at], 2 + column, grid, entry) }
       }
     }
   }
@@ -53,11 +63,11 @@ fn table_of(grid: Board) -> List<List<Text>> {
   [titles] + rows
 }
 
-spec fn shows(titles: [Text], row: [Text], column: Int, entry: Entry) -> Bool {
+spec fn shows(titles: [Text], row: [Text], column: Int, grid: Board, entry: Entry) -> Bool {
   2 <= column < row.size == titles.size
     and row[0] == "{entry.cell.warmup}"
     and titles[column] == title_of(entry.cell.peak)
-    and row[column] == entry.status.label()
+    and row[column] == entry.status.label(grid.seed_count)
 }
 
 spec fn answers(row: [Text], grid: Board, warmup: Warmup) -> Bool {
@@ -81,14 +91,15 @@ fn row_of(grid: Board, warmup: Warmup, peaks: [Peak]) -> List<Text> {
   claim result.size == 2 + peaks.size
   claim answers(result, grid, warmup)
   claim every at, peak in peaks {
-    grid.status_of(Cell { warmup, peak }) is some(status) and result[2 + at] == status.label()
+    grid.status_of(Cell { warmup, peak }) is some(status)
+      and result[2 + at] == status.label(grid.seed_count)
   }
 
   highest: Text = if grid.highest_stable_peak(warmup) is some(peak) { "{peak}" } else { "none" }
   var row: List<Text> = ["{warmup}", highest]
   for peak in peaks {
     status = grid.status_of(Cell { warmup, peak }) else panic("each warmup is tried with each peak")
-    row.push(status.label())
+    row.push(status.label(grid.seed_count))
   }
 
   row

@@ -12,6 +12,30 @@ test "the table has each warmup's highest stable peak, and marks every cell" {
     50      none            diverged@61  cut-short
     900     0.25            stable       stable
 
-    {legend}
+    {one_seed_legend}
+    """
+}
+
+test "with several seeds, a divergence names its seed" {
+  var grid = Board([50, 900, 0], [0.25, 0.001], 2)
+  for _ in 0..9 { _ = grid.start_next() }
+  for (id, seed) in [(0, 0), (0, 1), (2, 0), (2, 1), (3, 0), (3, 1), (4, 0)] {
+    grid.finish(id, seed)
+  }
+
+  _ = grid.record_divergence(1, Divergence { seed: -3, step: 61, loss: 99.0 })
+
+  expect render(grid) == """
+    warmup  highest stable  peak 0.001            peak 0.25
+    0       none            overruled             inferred
+    50      none            diverged@61(seed=-3)  cut-short
+    900     0.25            stable                stable
+
+    stable              every seed ran every step without diverging
+    diverged@N(seed=S)  seed S diverged at step N
+    inferred            no seed ran, because a divergence ruled it out
+    cut-short           was left unfinished, because a divergence ruled it out
+    overruled           every seed ran every step, but a divergence then ruled it out
+
     """
 }

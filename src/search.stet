@@ -3,7 +3,7 @@ import cores
 import logging
 import ./board { Board, Entry, Id }
 import ./schedule { Cell }
-import ./seeds { SeedId }
+import ./seeds { SeedCount, SeedId }
 import ./training { Divergence, Run, Setup }
 
 // `cores.each` can't start more threads than this.
@@ -78,7 +78,7 @@ fn train(setup: Setup, id: Id, cell: Cell, seed: SeedId) {
   }
 
   // The board is only told what this run found.
-  claim before record_divergence(diverged, _, _) {
+  claim before record_divergence(diverged, _, _, _) {
     diverged == id and last Run.step returned some(:diverged(_))
   }
 
@@ -106,7 +106,7 @@ fn train(setup: Setup, id: Id, cell: Cell, seed: SeedId) {
     outcome = run.step() else continue
     match outcome {
       :finished => Cells.finish(id, seed)
-      :diverged(divergence) => record_divergence(id, cell, divergence)
+      :diverged(divergence) => record_divergence(id, cell, divergence, setup.starts.size)
     }
 
     return
@@ -115,27 +115,26 @@ fn train(setup: Setup, id: Id, cell: Cell, seed: SeedId) {
 
 // This is one step, so that no other thread can cut the run short between the test and the record,
 // or log in the middle of this divergence's lines.
-fn record_divergence(id: Id, cell: Cell, divergence: Divergence) {
+fn record_divergence(id: Id, cell: Cell, divergence: Divergence, seed_count: SeedCount) {
   atomic Cells {
     if Cells.is_running(id) {
-      log_divergence(cell, divergence, Cells.record_divergence(id, divergence))
+      log_divergence(cell, divergence, Cells.record_divergence(id, divergence), seed_count)
     }
   }
 }
 
-fn log_divergence(cell: Cell, divergence: Divergence, ruled_out: [Entry]) {
-  logging.info("diverged", [
-    ("warmup", "{cell.warmup}"),
-    ("peak", "{cell.peak}"),
-    ("step", "{divergence.step}"),
-    ("loss", "{divergence.loss}"),
-  ])
+fn log_divergence(cell: Cell, divergence: Divergence, ruled_out: [Entry], seed_count: SeedCount) {
+  var fields: List<(LogLine, LogLine)> = [("warmup", "{cell.warmup}"), ("peak", "{cell.peak}")]
+  if seed_count > 1 { fields.push(("seed", "{divergence.seed}")) }
+  fields.push(("step", "{divergence.step}"))
+  fields.push(("loss", "{divergence.loss}"))
+  logging.info("diverged", fields)
 
   for entry in ruled_out {
     logging.info("ruled out", [
       ("warmup", "{entry.cell.warmup}"),
       ("peak", "{entry.cell.peak}"),
-      ("status", "{entry.status.label()}"),
+      ("status", "{entry.status.label(seed_count)}"),
     ])
   }
 }

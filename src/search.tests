@@ -9,7 +9,9 @@ with Log = FakeLog.new()
 // With four steps, 1.5 diverges unless its warmup takes all four, and 3 always does.
 fn small_grid() -> Board { Board([0, 2, 4], [0.5, 1.5, 3.0]) }
 
-fn labels(grid: Board) -> Text { grid.entries.map(entry => entry.status.label()).join(" ") }
+fn labels(grid: Board) -> Text {
+  grid.entries.map(entry => entry.status.label(grid.seed_count)).join(" ")
+}
 
 test "one job runs no cell that an earlier one rules out" {
   expect labels(search(parabola(4), small_grid(), 1))
@@ -112,7 +114,8 @@ fn logged_cell(line: Str) -> Cell? {
 }
 
 test "a cell is logged below a divergence that rules it out, even if two come at once" {
-  _ = simulate(only: [], () => search(parabola(4), small_grid(), each(2, 4, 9)))
+  (setup, grid) = each((parabola(4), small_grid()), (xor_with([2, 4, 6]), xor_grid(3)))
+  _ = simulate(only: [], () => search(setup, grid, each(2, 4, 9)))
   var diverged: Cell? = none
   for line in Log.lines {
     cell = logged_cell(line) else panic("each line names a cell")
@@ -135,7 +138,7 @@ test "a run that's cut short takes no step, and records nothing"
   expect Cells.is_running.calls.size == asked + 1
 
   // It may have been in the middle of a step that diverged.
-  record_divergence(high, high_cell, Divergence { seed: 0, step: 1, loss: 25.0 })
+  record_divergence(high, high_cell, Divergence { seed: 0, step: 1, loss: 25.0 }, 1)
   expect labels(Cells.snapshot()) == "diverged@2 cut-short"
   expect Log.lines == [
     "info: diverged warmup=0 peak=1.5 step=2 loss=16",
@@ -248,10 +251,9 @@ test "a cell's seeds run at once, and its first divergence stops the others"
   expect clearances(id) == [true, true, true, false, false]
 
   // Another seed may have been in the middle of a step that diverged.
-  record_divergence(id, cell, Divergence { seed: 4, step: 1, loss: 25.0 })
-  expect Cells.snapshot().entries[id].status
-    == :diverged(Divergence { seed: 5, step: 2, loss: 16.0 })
-  expect Log.lines.size == 1
+  record_divergence(id, cell, Divergence { seed: 4, step: 1, loss: 25.0 }, 3)
+  expect labels(Cells.snapshot()) == "diverged@2(seed=5)"
+  expect Log.lines == ["info: diverged warmup=0 peak=1.5 seed=5 step=2 loss=16"]
 }
 
 // Both seeds finish with no warmup, but seed 10 diverges with one.
