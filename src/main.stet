@@ -1,4 +1,5 @@
-// warmup-finder DATASET --shape WIDTHS --seed N --steps N --warmups LIST --peaks LIST
+// warmup-finder DATASET --shape WIDTHS (--seed N | --seeds LIST) --steps N
+//   --warmups LIST --peaks LIST
 import cli
 import cores
 import io
@@ -9,7 +10,6 @@ import ./memory
 import ./options { Options }
 import ./report
 import ./search
-import ./seeds { Seeds }
 import ./training { Setup }
 
 const bad_input: u8 = 2
@@ -29,7 +29,7 @@ fn main() -> u8 {
   claim before Setup.new(examples, shape, seeds, steps, max_growth) {
     last cli.read<Options> returned given
       and shape == given.layers.shape
-      and seeds.numbers == [given.seed]
+      and identical(seeds, given.all_seeds())
       and steps == given.steps
       and max_growth == given.max_growth
       and last dataset.parse returned parsed
@@ -66,18 +66,19 @@ fn main() -> u8 {
     return io.report(bad_input, "warmup-finder: {given.dataset.text()}: {e}")
   }
 
-  seeds = Seeds.of([given.seed]) else panic("there's a seed")
+  seeds = given.all_seeds()
   grid = Board(given.warmups.items, given.peaks.items, seeds.numbers.size)
   jobs = given.jobs else cores.count()
-  runs = min(jobs, grid.entries.size)
+  runs = min(jobs, grid.entries.size * grid.seed_count)
   memory.check_room(shape, examples, runs, runtime.read(:memory_limit)) catch e {
     return io.report(out_of_memory, "warmup-finder: {e}, so use a smaller --shape or fewer --jobs")
   }
 
-  setup = Setup(examples, shape, seeds, given.steps, given.max_growth) catch _ {
+  setup = Setup(examples, shape, seeds, given.steps, given.max_growth) catch e {
+    whose: LogLine = if grid.seed_count == 1 { "the loss" } else { "the loss for seed {e.seed}" }
     return io.report(
       bad_input,
-      "warmup-finder: the loss isn't finite even before training, so scale the dataset down",
+      "warmup-finder: {whose} isn't finite even before training, so scale the dataset down",
     )
   }
 

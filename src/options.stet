@@ -4,6 +4,7 @@ import ./dataset { Header, Width }
 import ./network { Shape }
 import ./schedule { Peak, Step, Warmup }
 import ./search { Jobs }
+import ./seeds { Seeds }
 import ./training { Growth }
 
 // Finds the highest stable peak learning rate for each warmup length.
@@ -11,27 +12,58 @@ pub data Options {
   dataset: cli.File,          // a CSV file, with each example's inputs and then its targets
   header: Header?,            // whether the first row is a header (guessed, unless you say)
   layers: Layers,             // the width of each layer, from inputs to outputs, as in 2,16,1
-  seed: Int,                  // picks the starting weights, which all runs share
+  seed: Int?,                 // picks the starting weights (either this or --seeds is required)
+  seeds: SeedList?,           // several seeds, which must all be stable, as in 1,2,3
   steps: Step,                // how many steps each run takes
   warmups: Warmups,           // the warmup lengths to try, in steps, as in 0,10,100
   peaks: Peaks,               // the peak rates to try, as in 0.01,0.1,1
   max_growth: Growth = 10.0,  // a run diverges if its loss passes this multiple of its start
   jobs: Jobs?,                // how many runs go at once (one for each core, unless you say)
 }
-  where warmups.items.all(warmup => warmup <= steps),
+  where (seed is none) != (seeds is none), "give either --seed or --seeds, but not both",
+    warmups.items.all(warmup => warmup <= steps),
     "a warmup is longer than --steps, so it would never reach its peak"
 
 pub Options is cli.Cli {
   dataset as "DATASET",
   header as "--header yes|no",
   layers as "--shape WIDTHS",
+  seeds as "--seeds LIST",
   warmups as "--warmups LIST",
   peaks as "--peaks LIST",
   max_growth as "--max-growth MULTIPLE"
 }
 
+pub fn Options.all_seeds(self) -> Seeds {
+  claim if @seed is some(seed) { result.numbers == [seed] }
+  claim if @seeds is some(list) {
+    (every seed in list.items { result.numbers.has(seed) })
+      and every seed in result.numbers { list.items.has(seed) }
+  }
+
+  numbers: List<Int> = if @seeds is some(list) {
+    list.items
+  } else {
+    [@seed else panic("one of the two options was given")]
+  }
+
+  Seeds.of(numbers) else panic("a list has at least one item")
+}
+
+pub data SeedList { items: List<Int> }
 pub data Warmups { items: List<Warmup> }
 pub data Peaks { items: List<Peak> }
+
+SeedList is Shown {
+  fn text(self) -> Text { show_list(@items) }
+}
+
+SeedList is FromText {
+  misfit = "must be whole numbers, with commas between them"
+  fn read(text: Str) -> SeedList? {
+    SeedList { items: try parse_list(text, item => item.to_int()) }
+  }
+}
 
 Warmups is Shown {
   fn text(self) -> Text { show_list(@items) }
