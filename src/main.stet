@@ -70,8 +70,12 @@ fn main() -> u8 {
   grid = Board(given.warmups.items, given.peaks.items, seeds.numbers.size)
   jobs = given.jobs else cores.count()
   runs = min(jobs, grid.entries.size * grid.seed_count)
-  memory.check_room(shape, examples, runs, runtime.read(:memory_limit)) catch e {
-    return io.report(out_of_memory, "warmup-finder: {e}, so use a smaller --shape or fewer --jobs")
+  memory.check_room(shape, examples, grid.seed_count, runs, runtime.read(:memory_limit)) catch e {
+    counts: LogLine = if grid.seed_count == 1 { "--jobs" } else { "--seeds or --jobs" }
+    return io.report(
+      out_of_memory,
+      "warmup-finder: {e}, so use a smaller --shape or fewer {counts}",
+    )
   }
 
   setup = Setup(examples, shape, seeds, given.steps, given.max_growth) catch e {

@@ -33,3 +33,27 @@ for shape in 2,300000,1 2,1000,1000,1 2,4,100000,4,1 2,400,400,400,400,400,400,4
     expect_code 0 $((2 * least)) $shape $jobs
   done
 done
+
+# Searches one cell with the seeds from 1 to $5.
+expect_code_for_seeds() {
+  expected=$1 megabytes=$2 shape=$3 jobs=$4 seeds=$5
+  code=0
+  STET_MEMORY=${megabytes}M "$PROGRAM" xor.csv --shape $shape --seeds "$(seq -s, $seeds)" --steps 3 \
+    --warmups 0 --peaks 1e-9 --jobs $jobs > out 2> err || code=$?
+  if [ $code -eq 0 ]; then [ -s out ] || code='no table'; else grep -q -e --seeds err && [ ! -s out ] || code='no refusal'; fi
+  [ "$code" = $expected ] && return
+  echo "$seeds seeds with $jobs jobs in $megabytes MB: expected $expected, but got $code"
+  exit 1
+}
+
+# These weights take 7.7 MB. Each seed keeps two such lists, and each run under way has three. One
+# cell has a run for each seed, and no more.
+expect_code_for_seeds 102 140 2,1000,1000,1 1 8
+expect_code_for_seeds 0 150 2,1000,1000,1 1 8
+expect_code_for_seeds 102 300 2,1000,1000,1 8 8
+expect_code_for_seeds 0 310 2,1000,1000,1 256 8
+
+# Here the numbers take only 15 MB, but the search was measured at 90 MB.
+narrow=2,$(yes 1 | head -1000 | paste -sd, -)
+expect_code_for_seeds 102 80 $narrow 1 500
+expect_code_for_seeds 0 120 $narrow 1 500
