@@ -1,5 +1,5 @@
 #!/bin/sh
-# Runs the built program, $PROGRAM, on a large grid and on a large dataset.
+# Runs the built program, $PROGRAM, on a large grid, on a large dataset and with many seeds.
 set -eu
 
 # On this example a step multiplies the loss, which starts at 1, by (1 - 2 * rate)^2. So awk can
@@ -37,3 +37,9 @@ unstable=$(awk 'NR > 1 && NR <= 101 { for (i = 3; i <= NF; i++) n += $i != "stab
 awk 'BEGIN { for (i = 0; i < 200000; i++) print sin(i) "," cos(3 * i) "," sin(i) * cos(3 * i) }' > large.csv
 "$PROGRAM" large.csv --shape 2,16,1 --seed 1 --steps 10 --warmups 0,10 --peaks 0.01,50 > out 2> err
 [ "$(awk 'NR == 2 || NR == 3 { printf "%s ", $2 }' out)" = '0.01 0.01 ' ] || { cat out; exit 1; }
+
+# This is about as many seeds as one argument can hold. The seed makes no difference on the parabola.
+"$PROGRAM" parabola.csv --shape 1,1 --seeds "$(seq -s, 20000)" --steps 4 --warmups 0,2,4 \
+  --peaks 0.5,1.5,3 --jobs 4 > out 2> err
+[ "$(awk 'NR > 1 && NR <= 4 { printf "%s ", $2 }' out)" = '0.5 0.5 1.5 ' ] || { cat out; exit 1; }
+[ "$(wc -l < err)" -eq 5 ] || { echo "expected 5 lines in the log"; exit 1; }

@@ -25,3 +25,10 @@ expect_marks 'inferred inferred inferred' 1
 expect_marks 'cut-short cut-short inferred' 3
 expect_marks 'inferred inferred inferred' 3 --jobs 1
 expect_marks 'cut-short inferred inferred' 1 --jobs 2
+
+# The seeds from 1 to 7 would go on for years here. So this one cell only ends if all eight runs go
+# at once, and the last seed's divergence stops the others.
+timeout 120 "$PROGRAM" xor.csv --shape 2,3,1 --seeds 39,1,2,3,4,5,6,7 --steps 1000000000000 \
+  --warmups 0 --peaks 0.3 --max-growth 2 --jobs 8 > out 2> err || { echo "it exited with $?"; exit 1; }
+[ "$(awk 'NR == 2 { print $3 }' out)" = 'diverged@84(seed=39)' ] || { cat out; exit 1; }
+[ "$(wc -l < err)" -eq 1 ] || { cat err; exit 1; }

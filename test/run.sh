@@ -17,6 +17,11 @@ for jobs in 1 2 8 256; do
   "$PROGRAM" xor.csv --shape 2,3,1 --seed 10 --steps 30 --warmups 0,10 --peaks 0.5,0.6,0.7,0.8 \
     --max-growth 2 --jobs $jobs > out 2> err
   expect_same "$(answers)" '0:0.6 10:0.6 '
+
+  # Alone, seed 16 gives 0:0.5 10:0.6.
+  "$PROGRAM" xor.csv --shape 2,3,1 --seeds 16,10 --steps 30 --warmups 0,10 --peaks 0.5,0.6,0.7,0.8 \
+    --max-growth 2 --jobs $jobs > out 2> err
+  expect_same "$(answers)" '0:0.5 10:0.6 '
 done
 
 code=0
