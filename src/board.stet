@@ -263,6 +263,8 @@ pub fn Board.finish(edit self, id: Id, seed: SeedId) {
   // `retain` would keep the list's memory, for every finished cell of a large grid.
   edit runs = @progress[id]
   runs.unfinished = runs.unfinished.filter(other => other != seed)
+  prove every other in runs.unfinished { not runs.has_finished(other) }
+  prove if runs.begun < @seed_count { not runs.has_finished(runs.begun) }
   if runs.begun == @seed_count and runs.unfinished.is_empty() { @entries[id].status = :finished }
 }
 

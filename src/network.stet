@@ -20,7 +20,7 @@ pub fn Shape.example_width(self) -> Width { @widths[0] + @widths[@widths.size - 
 // `weights` has a row for each of the layer's units, with a number for each input.
 type Layer { input_count: Width, weights: List<F64>, biases: List<F64> }
 
-pub type Network { shape: Shape, layers: List<Layer> }
+pub type Network { pub readonly shape: Shape, layers: List<Layer> }
 
 // A network's loss, and the loss's slope along each weight and bias.
 pub type Measurement { pub readonly loss: F64, gradient: List<Layer> }

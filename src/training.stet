@@ -21,7 +21,8 @@ pub type Setup {
 
   // Each seed's starting loss is that of its own starting weights.
   claim every start in @starts {
-    identical(start.measurement, start.network.measure(@examples))
+    start.network.shape.example_width() == @examples.width
+      and identical(start.measurement, start.network.measure(@examples))
       and start.measurement.loss.is_finite()
   }
 
