@@ -374,3 +374,60 @@ pub proof fn order_is_ignored(a: Board, b: Board) {
     a.highest_stable_peak(warmup) == b.highest_stable_peak(warmup)
   }
 }
+
+// Searching all the seeds together gives the lowest of the answers that they give one at a time.
+// That only needs each run to end the same way in both searches, if both let it end.
+pub proof fn answer_is_the_lowest(together: Board, alone: [Board], warmup: Warmup) {
+  require together.is_settled(), alone.size >= 1
+  require every single in alone {
+    single.is_settled()
+      and single.entries.size == together.entries.size
+      and every id, entry in together.entries {
+        entry.cell == single.entries[id].cell
+          and not (entry.status is :finished and single.entries[id].status is :diverged(_))
+      }
+  }
+
+  require every id, entry in together.entries {
+    if entry.status is :diverged(_) {
+      any single in alone { single.entries[id].status is not :finished }
+    }
+  }
+
+  // A cell is stable together just if it's stable for each seed.
+  claim every id, entry in together.entries {
+    (entry.status is :finished) == every single in alone { single.entries[id].status is :finished }
+  }
+
+  // No seed's answer is lower, and some seed's is the same.
+  claim if together.highest_stable_peak(warmup) is some(peak) {
+    every single in alone {
+      single.highest_stable_peak(warmup) is some(own) and peak <= own
+    }
+  }
+
+  claim any single in alone {
+    single.highest_stable_peak(warmup) == together.highest_stable_peak(warmup)
+  }
+
+  // The seed to show is the one with the lowest answer, since that peak is stable for every seed.
+  heights = alone.map(single => single.highest_stable_peak(warmup) else 0.0)
+  at = heights.find_min_by(height => height) else return
+  lowest = alone[at]
+  prove every other, _ in alone { heights[at] <= heights[other] }
+  prove every single in alone {
+    every id, entry in lowest.entries {
+      if entry.status is :finished and entry.cell.warmup == warmup {
+        single.entries[id].status is :finished
+      }
+    }
+  }
+
+  prove every id, entry in lowest.entries {
+    if entry.cell.warmup == warmup {
+      (entry.status is :finished) == (together.entries[id].status is :finished)
+    }
+  }
+
+  prove lowest.highest_stable_peak(warmup) == together.highest_stable_peak(warmup)
+}
