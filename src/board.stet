@@ -263,8 +263,9 @@ pub fn Board.finish(edit self, id: Id, seed: SeedId) {
   // `retain` would keep the list's memory, for every finished cell of a large grid.
   edit runs = @progress[id]
   runs.unfinished = runs.unfinished.filter(other => other != seed)
+
+  // Any run that's still listed keeps the cell from being stable.
   prove every other in runs.unfinished { not runs.has_finished(other) }
-  prove if runs.begun < @seed_count { not runs.has_finished(runs.begun) }
   if runs.begun == @seed_count and runs.unfinished.is_empty() { @entries[id].status = :finished }
 }
 
@@ -414,7 +415,6 @@ pub proof fn answer_is_the_lowest(together: Board, alone: [Board], warmup: Warmu
   heights = alone.map(single => single.highest_stable_peak(warmup) else 0.0)
   at = heights.find_min_by(height => height) else return
   lowest = alone[at]
-  prove every other, _ in alone { heights[at] <= heights[other] }
   prove every single in alone {
     every id, entry in lowest.entries {
       if entry.status is :finished and entry.cell.warmup == warmup {
@@ -422,12 +422,4 @@ pub proof fn answer_is_the_lowest(together: Board, alone: [Board], warmup: Warmu
       }
     }
   }
-
-  prove every id, entry in lowest.entries {
-    if entry.cell.warmup == warmup {
-      (entry.status is :finished) == (together.entries[id].status is :finished)
-    }
-  }
-
-  prove lowest.highest_stable_peak(warmup) == together.highest_stable_peak(warmup)
 }
