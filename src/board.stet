@@ -33,30 +33,31 @@ pub data Entry { cell: Cell, status: Status }
 // The place of an entry on its board.
 pub type Id = Size
 
-// How far a cell's runs have got. They begin in the order of their seeds, and only those that a job
-// holds or has stopped are listed, so the board doesn't grow with the number of seeds.
-type Progress { begun: Size = 0, unfinished: List<SeedId> = [] }
-  claim every seed in @unfinished { seed < @begun }
+// How far the runs have got. They begin in order, so it's enough to know which is next and which
+// are under way. It says nothing about a cell that has diverged or been ruled out.
+type Progress { next: Id = 0, next_seed: SeedId = 0, under_way: List<(Id, SeedId)> = [] }
 
-spec fn Progress.has_finished(self, seed: Int) -> Bool {
-  seed < @begun and every other in @unfinished { other != seed }
+spec fn Progress.has_begun(self, id: Int, seed: Int) -> Bool {
+  id < @next or (id == @next and seed < @next_seed)
 }
 
-// `entries` are in the order in which they start, and none before `next` has a run that's waiting.
-// `progress` has an item for each entry.
+spec fn Progress.has_finished(self, id: Int, seed: Int) -> Bool {
+  @has_begun(id, seed) and every run in @under_way { run.0 != id or run.1 != seed }
+}
+
+// `entries` are in the order in which they start.
 pub type Board {
   pub readonly entries: List<Entry>,
   pub readonly seed_count: SeedCount,
-  progress: List<Progress>,
-  next: Size = 0,
+  progress: Progress = Progress {},
 }
-  claim @next <= @entries.size == @progress.size
-  claim every id in 0..@next {
-    not has_waiting_run(@entries[id], @progress[id], @seed_count)
+  claim @progress.next <= @entries.size and @progress.next_seed <= @seed_count
+  claim every run in @progress.under_way {
+    run.0 < @entries.size and run.1 < @seed_count and @progress.has_begun(run.0, run.1)
   }
 
-  // The marks say truly how far each cell's runs got.
-  claim every id, entry in @entries { describes(entry.status, @progress[id], @seed_count) }
+  // A cell is waiting until its first run begins, and finished once every seed's run has.
+  claim every id, entry in @entries { describes(entry.status, id, @progress, @seed_count) }
 
   // No cell is on the board twice.
   claim every later in 0..@entries.size {
@@ -85,33 +86,37 @@ pub type Board {
     }
   }
   claim every method except [finish] {
-    every id, runs in @progress {
+    every id, entry in @entries {
       every seed in 0..@seed_count {
-        runs.has_finished(seed) == (old @progress)[id].has_finished(seed)
+        if entry.status is :waiting | :running | :finished {
+          @progress.has_finished(id, seed) == (old @progress).has_finished(id, seed)
+        }
       }
     }
   }
 
   // A run only begins when it's handed out.
   claim every method except [start_next] {
-    every id, runs in @progress { runs.begun == (old @progress)[id].begun }
+    @progress.next == (old @progress).next and @progress.next_seed == (old @progress).next_seed
   }
 
-  // A settled cell never runs again, and its first divergence is never replaced.
+  // The marks say truly how far each cell's runs got, a settled cell never runs again, and its
+  // first divergence is never replaced.
   claim every method {
     every id, entry in @entries { may_become((old @entries)[id].status, entry.status) }
   }
 
-spec fn has_waiting_run(entry: Entry, runs: Progress, seed_count: Int) -> Bool {
-  entry.status is :waiting | :running and runs.begun < seed_count
+spec fn is_waiting(entry: Entry, id: Int, seed: Int, progress: Progress) -> Bool {
+  entry.status is :waiting | :running and not progress.has_begun(id, seed)
 }
 
-spec fn describes(status: Status, runs: Progress, seed_count: Int) -> Bool {
-  have_all_finished = every seed in 0..seed_count { runs.has_finished(seed) }
-  runs.begun <= seed_count and match status {
-    :waiting | :ruled_out(:inferred) => runs.begun == 0
-    :finished | :ruled_out(:overruled) => have_all_finished
-    :running | :ruled_out(:cut_short) | :diverged(_) => runs.begun > 0 and not have_all_finished
+spec fn describes(status: Status, id: Int, progress: Progress, seed_count: Int) -> Bool {
+  have_all_finished = every seed in 0..seed_count { progress.has_finished(id, seed) }
+  match status {
+    :waiting => not progress.has_begun(id, 0)
+    :running => progress.has_begun(id, 0) and not have_all_finished
+    :finished => have_all_finished
+    :diverged(_) | :ruled_out(_) => true
   }
 }
 
@@ -167,48 +172,52 @@ pub fn Board.new(warmups: [Warmup], peaks: [Peak], seed_count: SeedCount = 1) ->
   cells.sort_by(cell => (cell.peak, -cell.warmup))
   cells.dedup()
   prove every cell in asked { cells.has(cell) }
-  Board {
-    entries: cells.map(cell => Entry { cell, status: :waiting }),
-    seed_count,
-    progress: cells.map(_ => Progress {}),
-  }
+  Board { entries: cells.map(cell => Entry { cell, status: :waiting }), seed_count }
 }
 
 // Begins the next run that's waiting, and marks its cell as running.
 pub fn Board.start_next(edit self) -> (Id, Cell, SeedId)? {
-  claim (result is none) == every id, entry in old @entries {
-    not has_waiting_run(entry, (old @progress)[id], @seed_count)
+  claim if result is none {
+    every id, entry in old @entries {
+      every seed in 0..@seed_count { not is_waiting(entry, id, seed, old @progress) }
+    }
   }
 
-  // It's the lowest seed that hasn't begun, in the first cell that has one.
   claim if result is some((id, cell, seed)) {
     id < @entries.size
-      and has_waiting_run((old @entries)[id], (old @progress)[id], @seed_count)
+      and seed < @seed_count
+      and is_waiting((old @entries)[id], id, seed, old @progress)
       and @entries[id].status is :running
       and identical(@entries[id].cell, cell)
-      and seed == (old @progress)[id].begun
-      and @progress[id].begun == seed + 1
-      and every earlier in 0..id {
-        not has_waiting_run(@entries[earlier], @progress[earlier], @seed_count)
+  }
+
+  // It passes over no run that's waiting, and leaves just the later ones to begin.
+  claim if result is some((started, _, started_seed)) {
+    every id, entry in @entries {
+      every seed in 0..@seed_count {
+        is_later = id > started or (id == started and seed > started_seed)
+        was_waiting = is_waiting((old @entries)[id], id, seed, old @progress)
+        is_waiting(entry, id, seed, @progress) == (was_waiting and is_later)
+          and if was_waiting { is_later or (id == started and seed == started_seed) }
       }
+    }
   }
 
   claim every other, entry in @entries {
-    (identical(entry, (old @entries)[other]) and @progress[other] == (old @progress)[other])
-      or (result is some((id, _, _)) and id == other)
+    identical(entry, (old @entries)[other]) or (result is some((id, _, _)) and id == other)
   }
 
-  while @next < @entries.size {
-    id = @next
-    seed = @progress[id].begun
+  while @progress.next < @entries.size {
+    (id, seed) = (@progress.next, @progress.next_seed)
     if @entries[id].status is :waiting | :running and seed < @seed_count {
       @entries[id].status = :running
-      @progress[id].begun += 1
-      @progress[id].unfinished.push(seed)
+      @progress.next_seed += 1
+      @progress.under_way.push((id, seed))
       return (id, @entries[id].cell, seed)
     }
 
-    @next += 1
+    @progress.next += 1
+    @progress.next_seed = 0
   }
 
   none
@@ -241,32 +250,33 @@ pub fn Board.finish(edit self, id: Id, seed: SeedId) {
   require id < @entries.size
 
   // It finishes this run, and no other.
-  claim if (old @entries)[id].status is :running and seed < (old @progress)[id].begun {
-    @progress[id].has_finished(seed)
+  claim if (old @entries)[id].status is :running and (old @progress).has_begun(id, seed) {
+    @progress.has_finished(id, seed)
   }
 
-  claim every other in 0..@seed_count {
-    if other != seed {
-      @progress[id].has_finished(other) == (old @progress)[id].has_finished(other)
+  claim every other_id in 0..@entries.size {
+    every other_seed in 0..@seed_count {
+      if other_id != id or other_seed != seed {
+        @progress.has_finished(other_id, other_seed)
+          == (old @progress).has_finished(other_id, other_seed)
+      }
     }
   }
 
   claim if (old @entries)[id].status is :running { @entries[id].status is :running | :finished }
   claim every other, entry in @entries {
-    if other != id {
-      identical(entry, (old @entries)[other]) and @progress[other] == (old @progress)[other]
-    }
+    if other != id { identical(entry, (old @entries)[other]) }
   }
 
   if @entries[id].status is not :running { return }
+  @progress.under_way.retain(run => run != (id, seed))
 
-  // `retain` would keep the list's memory, for every finished cell of a large grid.
-  edit runs = @progress[id]
-  runs.unfinished = runs.unfinished.filter(other => other != seed)
-
-  // Any run that's still listed keeps the cell from being stable.
-  prove every other in runs.unfinished { not runs.has_finished(other) }
-  if runs.begun == @seed_count and runs.unfinished.is_empty() { @entries[id].status = :finished }
+  // Any run that's still under way keeps its cell from being stable.
+  prove every run in @progress.under_way { not @progress.has_finished(run.0, run.1) }
+  have_all_begun = id < @progress.next or @progress.next_seed == @seed_count
+  if have_all_begun and @progress.under_way.all(run => run.0 != id) {
+    @entries[id].status = :finished
+  }
 }
 
 // Returns the entries that this divergence is the first to rule out.
@@ -303,6 +313,7 @@ pub fn Board.record_divergence(edit self, id: Id, divergence: Divergence) -> Lis
     }
   }
 
+  @progress.under_way.retain(run => @entries[run.0].status is :running)
   ruled_out
 }
 
@@ -347,14 +358,8 @@ pub fn Board.highest_stable_peak(self, warmup: Warmup) -> Peak? {
     }
   }
 
-  var highest: Peak? = none
-  for entry in @entries {
-    if entry.status is not :finished or entry.cell.warmup != warmup { continue }
-    if highest is some(peak) and peak >= entry.cell.peak { continue }
-    highest = entry.cell.peak
-  }
-
-  highest
+  // Peaks rise along the board, so the last is the highest.
+  @entries.last_where(entry => entry.status is :finished and entry.cell.warmup == warmup)?.cell.peak
 }
 
 // Two searches of one grid find the same stable cells, whichever runs ended first. That only needs
