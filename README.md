@@ -24,28 +24,41 @@ Finds the highest stable peak learning rate for each warmup length. It trains a 
 
 The stable cells are the same every time. Which mark an unstable cell gets can depend on timing. Each divergence is logged on standard error, followed by the cells that it rules out.
 
+One seed is a poor guide, so `--seeds` can take the place of `--seed`. Each cell then has a run for each seed, and is only stable if all of them finish. Each answer is the lowest that the seeds give one at a time.
+
+    tmp/main examples/wave.csv --shape 2,32,32,1 --seeds 1,2,3 --steps 600 \
+      --warmups 0,150,300 --peaks 0.1,0.15,0.2,0.3
+
+    warmup  highest stable  peak 0.1  peak 0.15             peak 0.2  peak 0.3
+    0       0.1             stable    inferred              inferred  inferred
+    150     0.1             stable    diverged@137(seed=1)  inferred  inferred
+    300     0.2             stable    stable                stable    diverged@137(seed=1)
+
+The first divergence that's recorded for a cell settles it, and rules out the same cells for every seed. Its mark and its line in the log name the seed. With `--jobs 1` that's the lowest seed that diverges there, and otherwise it can depend on timing. A ruled-out cell is `inferred` if none of its runs began, `overruled` if all of them finished, and otherwise `cut-short`. With one distinct seed, the output is that of `--seed`.
+
 - **The dataset** is a CSV file of numbers, with an optional header. Each row has an example's inputs and then its targets.
 - **`--header yes`** skips the first row, whatever its cells hold. That row must still be valid CSV and UTF-8, with the right number of columns and an example after it. **`--header no`** makes it an example, which is checked like any other. Later rows are always examples.
 - **Without `--header`,** the first row is skipped if it has a name and no number. It's refused if it has three or more columns and reads exactly `0,1,2` and so on, apart from spaces and CSV quotes. That guess has a limit: any other header of numbers, such as `0,1` or `1,2,3`, is trained on, and a first example that holds only words, such as `NA,NA,NA`, is skipped.
-- **The network** is fully connected, with tanh in its hidden layers and a linear output. `--shape` gives the widths from inputs to outputs, and `--seed` picks the starting weights, which all runs share.
+- **The network** is fully connected, with tanh in its hidden layers and a linear output. `--shape` gives the widths from inputs to outputs, and a seed picks the starting weights, which all of that seed's runs share.
 - **A step** is plain gradient descent on the mean squared error of the whole dataset.
-- **A run diverges** when its loss isn't finite, or is more than `--max-growth` times its starting value (10 by default).
-- **`--jobs N`** sets how many runs go at once. The default is one for each core.
+- **A run diverges** when its loss isn't finite, or is more than `--max-growth` times its own seed's starting loss (10 by default).
+- **`--jobs N`** sets how many runs go at once, even in one cell. The default is one for each core.
 - **An option that's given twice** is refused, even if its values are equal.
 
 It exits with 0 when it prints the table, even if no cell is stable, with 2 for a bad option or dataset, with 3 if the table can't be written, and with 102 if the runs wouldn't fit in memory.
 
 ## What's proved
 
-- **The grid.** A search is given the shape, seed, steps and multiple from the command line, and a board that holds each cell that was asked for, once.
+- **The grid.** A search is given the shape, steps and multiple from the command line, each seed that was asked for, once, and a board that holds each cell that was asked for, once.
 - **The header.** With `--header no`, the dataset has as many examples as the CSV reader finds rows in the whole file, and with `--header yes` it has one fewer. That it's the first row that's skipped, and which numbers are read, is only tested.
-- **Training.** Each run starts from the shared weights, and the starting loss is measured on those. A step moves every weight and bias down the slope that was measured at the run's current weights, by the scheduled rate.
-- **Stable.** A cell becomes stable only if its own run took every step, and after each one the loss was finite and within the multiple. It becomes diverged only if its own run diverged.
-- **Ruled out.** A cell is inferred, cut short or overruled only if a recorded divergence has a peak no higher and a warmup no shorter. Those three mean that it was waiting, running or finished at the time.
-- **Stopping.** Once such a divergence is recorded, the cell isn't waiting, running or stable. A run checks that it's still running before every step, so it can only complete the step that it had been cleared for.
-- **Jobs.** Each job trains every cell that it takes, and only ends when the board says that none is waiting.
+- **Training.** Each run starts from its own seed's weights, and its starting loss is measured on those. Training only starts if every seed's starting loss is finite. A step moves every weight and bias down the slope that was measured at the run's current weights, by the scheduled rate.
+- **Stable.** A cell becomes stable only if every seed's run took every step there, and after each one the loss was finite and within the multiple. It becomes diverged only if one of its own runs diverged. That run's seed and step are recorded, and never replaced.
+- **Ruled out.** A cell is inferred, cut short or overruled only if a recorded divergence has a peak no higher and a warmup no shorter. Those three mean that none of its runs had begun, that some had begun but not all had finished, or that all had finished.
+- **Stopping.** Once such a divergence is recorded, in that cell or another, the cell isn't waiting, running or stable. Each seed's run checks that its cell is still running before every step, so it can only complete the step that it had been cleared for.
+- **Jobs.** The board hands out each run at most once, a cell at a time and from its lowest seed up, and passes over none that's waiting. Each job trains every run that it takes, and only ends when the board says that none is waiting.
 - **The answer.** The highest stable peak is the highest of that warmup's stable cells, and is below every peak that diverged with a warmup at least as long.
-- **Order.** Two completed searches of one grid have the same stable cells and answers, provided that no cell's run finished in one and diverged in the other.
+- **Order.** Two completed searches of one grid have the same stable cells and answers, provided that no cell finished in one and diverged in the other.
+- **Several seeds.** A completed search's answer is the lowest of those from completed searches of the same grid with each seed alone, and is `none` if any of those is. That's provided that a cell that was stable together diverged for no seed alone, and one that diverged together wasn't stable for every seed alone.
 - **The table.** It has every cell on the board. Each mark is that of the cell which its row and column name, and reads `stable` only if that cell is. Each row has its own warmup's answer. A search that exits with 0 has printed that table.
 - **The rate** is between zero and the peak, and equals the peak from the warmup's last step on. Before that step it's below the peak, and on a straight line to within rounding. That last sentence is proved for peaks from 1e-30 to 1e30 and warmups of up to 10^12 steps.
 
@@ -66,12 +79,14 @@ If either of these fails, the program panics and prints no table.
 
 ## What's only tested
 
-- A search returns the grid that it was given, with the same stable cells as training every cell alone. Tests try generated grids, and many simulated orders of threads.
-- Runs overlap, and one is stopped while it's under way. On real threads, there's one job for each core unless `--jobs` is given.
+- A search returns the grid that it was given, with the same stable cells as training every run alone. Tests try generated grids and seeds, and many simulated orders of threads.
+- A seed's run goes the same way with other seeds as without, so the whole command's answers are the lowest of each seed's own.
+- Runs overlap, and one is stopped while it's under way. On real threads, there's one job for each core unless `--jobs` is given, and eight seeds of one cell go at once.
 - The loss and its gradient, against a plain version and numerical slopes.
-- The first row: with `--header yes` what it holds doesn't change the result, with `--header no` it's read as a later row would be, and without the option it's guessed or refused as above.
-- Each option is refused if it's given twice.
+- The first row: with `--header yes` what it holds doesn't change the result, with `--header no` it's read as a later row would be, and without the option it's guessed or refused as above. It's refused if it isn't CSV or UTF-8.
+- Each option is refused if it's given twice, and exactly one of `--seed` and `--seeds` is needed.
 - Reading the options and the dataset, the default multiple of 10, and making the starting weights from the shape and seed.
-- A search that wouldn't fit in memory is refused, and one that has room isn't.
-- The table's layout, the step in `diverged@N`, and the log, where each divergence's lines stay together.
-- The built program on real threads, with 10,000 cells and with 200,000 examples.
+- A search that wouldn't fit in memory is refused, counting each seed's start, and one that has room isn't.
+- The message that names the lowest seed whose starting loss isn't finite.
+- The table's layout and legend, the step and the seed in `diverged@N(seed=S)`, and the log, where each divergence's lines stay together.
+- The built program on real threads, with 10,000 cells, with 200,000 examples and with 20,000 seeds.
