@@ -1,7 +1,7 @@
 # Notes
 
 ## Open questions about the spec
-None.
+- **May `--final-rate` be above a peak?** Its ticket allows any rate of 0 or more, and has the last step taken at exactly that rate. For a lower peak, that breaks rule 4, and holding the rate at the peak instead would break rule 8. So for now such a command is refused. If the rate may rise after the warmup, rule 4 has to be about the warmup alone, as SPEC.md's wording could be read.
 
 ## Rules that must always hold
 1. A cell is reported stable only if every seed that I listed took every step there without diverging.
@@ -13,6 +13,7 @@ None.
 7. With `--header yes`, what the first row holds never changes my answer. With `--header no`, no row is ever skipped as a header.
 8. No value that I give for an option is silently replaced by another.
 9. Each warmup's highest stable peak is exactly the lowest of those that my seeds give one at a time, and is `none` if any gives `none`. That's so for any number of jobs, and any order of the seeds.
+10. All of a cell's seeds train with the same rates.
 
 ## Other rules
 - A divergence rules out the same peak with a shorter warmup, as well as higher peaks. So a peak that would finish with no warmup isn't reported if it diverges with a longer one.
@@ -20,6 +21,9 @@ None.
 - The first divergence that's recorded for a cell is the only one that's shown or logged. The seed that it names really diverges in that cell at that step.
 - A warmup longer than the step budget is refused, since its run would never reach the peak.
 - Steps count from 1, so warmups of 0 and 1 both start at the peak.
+- With `--final-rate`, the rate moves in equal steps from the peak, at the warmup's last step, to exactly that rate at the run's last step. A warmup that fills the budget ends at the peak, and so does a run of one step.
+- A final rate that's above any peak is refused with code 2, unless no run has a step after its warmup. It may equal a peak.
+- A final rate is read as the nearest float, as a peak is, so `-0` and `1e-999` both mean 0. A step at a rate of 0 is taken and judged like any other.
 - With a peak outside 1e-30 to 1e30, or a warmup of over 10^12 steps, rounding may take the rate off its straight line, or to the peak early.
 - Each seed's starting loss is measured before any training. If one isn't finite, the dataset is refused, and with several seeds the message names the lowest such seed.
 - A loss of exactly the multiple hasn't diverged. The multiple is at least 1.
