@@ -78,7 +78,7 @@ fn main() -> u8 {
     )
   }
 
-  setup = Setup(examples, shape, seeds, given.steps, given.max_growth) catch e {
+  setup = Setup(examples, shape, seeds, given.steps, given.max_growth, none) catch e {
     whose: LogLine = if grid.seed_count == 1 { "the loss" } else { "the loss for seed {e.seed}" }
     return io.report(
       bad_input,

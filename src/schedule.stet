@@ -5,15 +5,31 @@ pub type Warmup = Int where it >= 0
 
 pub type Peak = F64 where it > 0.0 and it.is_finite()
 
+pub type Rate = F64 where it >= 0.0 and it.is_finite()
+
 // Steps are counted from 1.
 pub type Step = Int where it >= 1
 
 pub data Cell { warmup: Warmup, peak: Peak }
 
-// The rate climbs in a straight line from zero, and stays at the peak once the warmup is over.
-pub fn Cell.rate_at(self, step: Step) -> F64 {
+// The warmup's last step.
+fn peak_step(warmup: Warmup) -> Step { max(warmup, 1) }
+
+// Whether a run would pass its peak on the way to the final rate. It can't if its warmup leaves no
+// steps for that.
+pub fn Cell.would_pass_peak(self, steps: Step, final_rate: Rate?) -> Bool {
+  final_rate is some(rate) and rate > @peak and peak_step(@warmup) < steps
+}
+
+// The rate climbs in a straight line from zero to the peak. Then it stays there, or follows another
+// straight line to the final rate, if there is one.
+pub fn Cell.rate_at(self, step: Step, steps: Step, final_rate: Rate?) -> F64 {
+  require step <= steps, not @would_pass_peak(steps, final_rate)
+
   claim 0.0 <= result <= @peak
-  claim if step >= @warmup { result == @peak }
+  claim if step == max(@warmup, 1) { result == @peak }
+  claim if step >= @warmup and final_rate is none { result == @peak }
+  claim if step == steps > max(@warmup, 1) and final_rate is some(rate) { result == rate }
 
   // These two depend on rounding, so they leave out the extremes of what a float can hold.
   spec is_climbing = step < @warmup <= 1_000_000_000_000 and 1e-30 <= @peak <= 1e30
@@ -22,6 +38,12 @@ pub fn Cell.rate_at(self, step: Step) -> F64 {
     (result * F64(@warmup) - @peak * F64(step)).abs() <= 1e-14 * @peak * F64(step)
   }
 
-  if step >= @warmup { return @peak }
-  @peak * (F64(step) / F64(@warmup))
+  if step < @warmup { return @peak * (F64(step) / F64(@warmup)) }
+  last_rate = final_rate else return @peak
+
+  // Each end of the line is given exactly, since the formula's rounding could miss the last.
+  top = peak_step(@warmup)
+  if step == top { return @peak }
+  if step == steps { return last_rate }
+  @peak - (@peak - last_rate) * (F64(step - top) / F64(steps - top))
 }

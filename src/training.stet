@@ -1,7 +1,7 @@
 // Trains one seed's model in one cell, a step at a time, and says whether it has diverged.
 import ./dataset { Dataset }
 import ./network { Measurement, Network, Shape }
-import ./schedule { Cell, Step }
+import ./schedule { Cell, Rate, Step }
 import ./seeds { SeedId, Seeds }
 
 // How many times its starting value the loss may reach.
@@ -16,6 +16,7 @@ pub type Setup {
   pub readonly starts: List<Start>,
   pub readonly steps: Step,
   pub readonly max_growth: Growth,
+  pub readonly final_rate: Rate?,
 }
   claim @starts.size >= 1
 
@@ -35,6 +36,7 @@ pub fn Setup.new(
   seeds: Seeds,
   steps: Step,
   max_growth: Growth,
+  final_rate: Rate?,
 ) -> Setup {
   claim succeeds
     == every seed in seeds.numbers { Network(shape, seed).measure(examples).loss.is_finite() }
@@ -52,6 +54,7 @@ pub fn Setup.new(
     identical(result.examples, examples)
       and result.steps == steps
       and result.max_growth == max_growth
+      and identical(result.final_rate, final_rate)
       and result.starts.size == seeds.numbers.size
       and every at, start in result.starts {
         start.seed == seeds.numbers[at] and identical(start.network, Network(shape, start.seed))
@@ -66,7 +69,7 @@ pub fn Setup.new(
     starts.push(Start { seed, network, measurement })
   }
 
-  Setup { examples, starts, steps, max_growth }
+  Setup { examples, starts, steps, max_growth, final_rate }
 }
 
 pub data Divergence { seed: Int, step: Step, loss: F64 }
@@ -109,7 +112,10 @@ pub fn Run.step(edit self) -> Outcome? {
   claim identical(result, @outcome)
   claim @steps_taken == old @steps_taken + 1 and @cell == old @cell
   claim Network.descend.calls.size == 1
-  claim before Network.descend(_, _, rate) { rate == (old @cell).rate_at(old @steps_taken + 1) }
+  claim before Network.descend(_, _, rate) {
+    rate == (old @cell).rate_at(old @steps_taken + 1, (old @setup).steps, (old @setup).final_rate)
+  }
+
   claim before Network.descend(weights, slopes, _) {
     identical(weights, old @network) and identical(slopes, weights.measure((old @setup).examples))
   }
@@ -129,7 +135,7 @@ pub fn Run.step(edit self) -> Outcome? {
       or @measurement.loss > @setup.max_growth * @start.measurement.loss)
 
   step = @steps_taken + 1
-  @network.descend(@measurement, @cell.rate_at(step))
+  @network.descend(@measurement, @cell.rate_at(step, @setup.steps, @setup.final_rate))
   @measurement = @network.measure(@setup.examples)
   @steps_taken = step
 

@@ -26,6 +26,36 @@ test "a run follows its warmup" {
     == :diverged(Divergence { seed: 0, step: 4, loss: 16.0 })
 }
 
+// With these rates the losses are 0.25, 1, 2.25, 2.25, 0.5625 and 0.
+test "a run winds down to the final rate, and is judged on the way" {
+  cell = Cell { warmup: 2, peak: 1.5 }
+  expect train_alone(parabola(6, 2.25, final_rate: 0.5), cell) == :finished
+  expect train_alone(parabola(6, 2.24, final_rate: 0.5), cell)
+    == :diverged(Divergence { seed: 0, step: 3, loss: 2.25 })
+}
+
+test "a step at a rate of 0 counts, and leaves the loss as it was" {
+  setup = parabola(2, final_rate: 0.0)
+  var run = Run(setup, too_fast, 0)
+  expect run.step() is none and run.measurement.loss == 4.0
+  expect run.step() == :finished and run.measurement.loss == 4.0
+}
+
+// The seed makes no difference on the parabola, so only other rates could change a seed's loss.
+test "all of a cell's seeds train with the same rates" (seeds: [i16; 3]) {
+  setup = setup_for("0,1", [1, 1], seeds.map(seed => Int(seed)), 6, 10.0, 0.5)
+  for seed in 0..setup.starts.size {
+    var run = Run(setup, Cell { warmup: 2, peak: 1.5 }, seed)
+    var losses = List<F64>()
+    while run.outcome is none {
+      _ = run.step()
+      losses.push(run.measurement.loss)
+    }
+
+    expect losses == [0.25, 1.0, 2.25, 2.25, 0.5625, 0.0]
+  }
+}
+
 test "a loss that isn't finite diverges, even if the limit isn't finite either" {
   setup = setup_for("0,2", [1, 1], [0], 5, F64.max_value())
   expect train_alone(setup, Cell { warmup: 0, peak: 1e300 })
