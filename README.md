@@ -36,6 +36,18 @@ One seed is a poor guide, so `--seeds` can take the place of `--seed`. Each cell
 
 The first divergence that's recorded for a cell settles it, and rules out the same cells for every seed. Its mark and its line in the log name the seed. With `--jobs 1` that's the lowest seed that diverges there, and otherwise it can depend on timing. A ruled-out cell is `inferred` if none of its runs began, `overruled` if all of them finished, and otherwise `cut-short`. With one distinct seed, the output is that of `--seed`.
 
+The rate stays at the peak after the warmup, unless you give `--final-rate R`. Then it moves in a straight line from the peak to R, and the run's last step is taken at exactly R. With 6 steps, a warmup of 2, a peak of 1.5 and `--final-rate 0.5`, the rates are 0.75, 1.5, 1.25, 1, 0.75 and 0.5. That can make a higher peak stable. Without the option, each answer here is 0.15:
+
+    tmp/main examples/wave.csv --shape 2,32,32,1 --seed 3 --steps 100 \
+      --warmups 0,25,50 --peaks 0.15,0.2,0.3 --final-rate 0.01
+
+    warmup  highest stable  peak 0.15  peak 0.2  peak 0.3
+    0       0.2             stable     stable    inferred
+    25      0.2             stable     stable    inferred
+    50      0.2             stable     stable    diverged@41
+
+R is a rate of 0 or more, not a fraction of the peak, and it serves every cell and seed. Warmups of 0 and 1 start the line from the peak at step 1, and a warmup that fills the budget leaves no steps for it. The rate may never pass its peak, so an R above the lowest peak is refused, unless no run has a step after its warmup.
+
 - **The dataset** is a CSV file of numbers, with an optional header. Each row has an example's inputs and then its targets.
 - **`--header yes`** skips the first row, whatever its cells hold. That row must still be valid CSV and UTF-8, with the right number of columns and an example after it. **`--header no`** makes it an example, which is checked like any other. Later rows are always examples.
 - **Without `--header`,** the first row is skipped if it has a name and no number. It's refused if it has three or more columns and reads exactly `0,1,2` and so on, apart from spaces and CSV quotes. That guess has a limit: any other header of numbers, such as `0,1` or `1,2,3`, is trained on, and a first example that holds only words, such as `NA,NA,NA`, is skipped.

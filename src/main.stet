@@ -1,5 +1,5 @@
 // warmup-finder DATASET --shape WIDTHS (--seed N | --seeds LIST) --steps N
-//   --warmups LIST --peaks LIST
+//   --warmups LIST --peaks LIST [--final-rate R]
 import cli
 import cores
 import io
@@ -26,12 +26,13 @@ fn main() -> u8 {
       and header == given.header
   }
 
-  claim before Setup.new(examples, shape, seeds, steps, max_growth) {
+  claim before Setup.new(examples, shape, seeds, steps, max_growth, final_rate) {
     last cli.read<Options> returned given
       and shape == given.layers.shape
       and identical(seeds, given.all_seeds())
       and steps == given.steps
       and max_growth == given.max_growth
+      and identical(final_rate, given.final_rate?.rate)
       and last dataset.parse returned parsed
       and identical(examples, parsed)
   }
@@ -78,7 +79,8 @@ fn main() -> u8 {
     )
   }
 
-  setup = Setup(examples, shape, seeds, given.steps, given.max_growth, none) catch e {
+  final_rate = given.final_rate?.rate
+  setup = Setup(examples, shape, seeds, given.steps, given.max_growth, final_rate) catch e {
     whose: LogLine = if grid.seed_count == 1 { "the loss" } else { "the loss for seed {e.seed}" }
     return io.report(
       bad_input,

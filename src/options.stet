@@ -2,27 +2,34 @@
 import cli
 import ./dataset { Header, Width }
 import ./network { Shape }
-import ./schedule { Peak, Step, Warmup }
+import ./schedule { Cell, Peak, Rate, Step, Warmup }
 import ./search { Jobs }
 import ./seeds { Seeds }
 import ./training { Growth }
 
 // Finds the highest stable peak learning rate for each warmup length.
 pub data Options {
-  dataset: cli.File,          // a CSV file, with each example's inputs and then its targets
-  header: Header?,            // whether the first row is a header (guessed, unless you say)
-  layers: Layers,             // the width of each layer, from inputs to outputs, as in 2,16,1
-  seed: Int?,                 // picks the starting weights (either this or --seeds is required)
-  seeds: SeedList?,           // several seeds, which must all be stable, as in 1,2,3
-  steps: Step,                // how many steps each run takes
-  warmups: Warmups,           // the warmup lengths to try, in steps, as in 0,10,100
-  peaks: Peaks,               // the peak rates to try, as in 0.01,0.1,1
+  dataset: cli.File,  // a CSV file, with each example's inputs and then its targets
+  header: Header?,  // whether the first row is a header (guessed, unless you say)
+  layers: Layers,  // the width of each layer, from inputs to outputs, as in 2,16,1
+  seed: Int?,  // picks the starting weights (either this or --seeds is required)
+  seeds: SeedList?,  // several seeds, which must all be stable, as in 1,2,3
+  steps: Step,  // how many steps each run takes
+  warmups: Warmups,  // the warmup lengths to try, in steps, as in 0,10,100
+  peaks: Peaks,  // the peak rates to try, as in 0.01,0.1,1
+  final_rate: FinalRate?,  // after the warmup, fall in a straight line to R (0 to the lowest peak)
   max_growth: Growth = 10.0,  // a run diverges if its loss passes this multiple of its start
-  jobs: Jobs?,                // how many runs go at once (one for each core, unless you say)
+  jobs: Jobs?,  // how many runs go at once (one for each core, unless you say)
 }
   where (seed is none) != (seeds is none), "give either --seed or --seeds, but not both",
     warmups.items.all(warmup => warmup <= steps),
-    "a warmup is longer than --steps, so it would never reach its peak"
+    "a warmup is longer than --steps, so it would never reach its peak",
+    not passes_a_peak(warmups.items, peaks.items, steps, final_rate?.rate),
+    "--final-rate is above one of the peaks, but the rate may never pass its peak"
+
+fn passes_a_peak(warmups: [Warmup], peaks: [Peak], steps: Step, final_rate: Rate?) -> Bool {
+  warmups.any(warmup => peaks.any(peak => Cell { warmup, peak }.would_pass_peak(steps, final_rate)))
+}
 
 pub Options is cli.Cli {
   dataset as "DATASET",
@@ -31,6 +38,7 @@ pub Options is cli.Cli {
   seeds as "--seeds LIST",
   warmups as "--warmups LIST",
   peaks as "--peaks LIST",
+  final_rate as "--final-rate R",
   max_growth as "--max-growth MULTIPLE"
 }
 
@@ -85,6 +93,18 @@ Peaks is FromText {
   fn read(text: Str) -> Peaks? {
     Peaks { items: try parse_list(text, item => Peak.of(try item.to_float())) }
   }
+}
+
+pub data FinalRate { rate: Rate }
+
+FinalRate is Shown {
+  fn text(self) -> Text { "{@rate}" }
+}
+
+// A plain float option would refuse the spaces that a peak may have around it.
+FinalRate is FromText {
+  misfit = "must be a finite number of 0 or more"
+  fn read(text: Str) -> FinalRate? { FinalRate { rate: try Rate.of(try text.trim().to_float()) } }
 }
 
 pub data Layers { shape: Shape }
