@@ -7,32 +7,36 @@ set -eu
 echo 0,1 > parabola.csv
 warmups=$(awk 'BEGIN { for (w = 0; w < 100; w++) printf "%s%d", w ? "," : "", w }')
 peaks=$(awk 'BEGIN { for (p = 1; p <= 100; p++) printf "%s%s", (p > 1) ? "," : "", p / 32 }')
-"$PROGRAM" parabola.csv --shape 1,1 --seed 1 --steps 100 --warmups "$warmups" --peaks "$peaks" \
-  --jobs 4 > out 2> err
+for final in '' 0 0.03125; do
+  "$PROGRAM" parabola.csv --shape 1,1 --seed 1 --steps 100 --warmups "$warmups" --peaks "$peaks" \
+    --jobs 4 ${final:+--final-rate $final} > out 2> err
 
-awk '
-  function diverges(warmup, peak,  step, bias, rate) {
-    bias = 0
-    for (step = 1; step <= 100; step++) {
-      rate = step < warmup ? peak * (step / warmup) : peak
-      bias -= rate * 2 * (bias - 1)
-      if ((bias - 1) * (bias - 1) > 10) return 1
+  awk -v final="$final" '
+    function diverges(warmup, peak,  step, bias, rate) {
+      bias = 0
+      for (step = 1; step <= 100; step++) {
+        if (step <= warmup) rate = peak * (step / warmup)
+        else if (step == 1 || final == "") rate = peak
+        else rate -= (peak - final) / (warmup ? 100 - warmup : 99)
+        bias -= rate * 2 * (bias - 1)
+        if ((bias - 1) * (bias - 1) > 10) return 1
+      }
+      return 0
     }
-    return 0
-  }
-  BEGIN {
-    top = 100
-    for (warmup = 99; warmup >= 0; warmup--) {
-      for (p = 1; p <= top; p++) if (diverges(warmup, p / 32)) top = p - 1
-      highest[warmup] = top / 32
-    }
-    for (warmup = 0; warmup < 100; warmup++) print warmup, highest[warmup]
-  }' > expected
-awk 'NR > 1 && NR <= 101 { print $1, $2 }' out | diff expected -
+    BEGIN {
+      top = 100
+      for (warmup = 99; warmup >= 0; warmup--) {
+        for (p = 1; p <= top; p++) if (diverges(warmup, p / 32)) top = p - 1
+        highest[warmup] = top / 32
+      }
+      for (warmup = 0; warmup < 100; warmup++) print warmup, highest[warmup]
+    }' > expected
+  awk 'NR > 1 && NR <= 101 { print $1, $2 }' out | diff expected -
 
-# Every cell that isn't stable has one line in the log.
-unstable=$(awk 'NR > 1 && NR <= 101 { for (i = 3; i <= NF; i++) n += $i != "stable" } END { print n }' out)
-[ "$(wc -l < err)" -eq "$unstable" ] || { echo "expected $unstable lines in the log"; exit 1; }
+  # Every cell that isn't stable has one line in the log.
+  unstable=$(awk 'NR > 1 && NR <= 101 { for (i = 3; i <= NF; i++) n += $i != "stable" } END { print n }' out)
+  [ "$(wc -l < err)" -eq "$unstable" ] || { echo "expected $unstable lines in the log"; exit 1; }
+done
 
 awk 'BEGIN { for (i = 0; i < 200000; i++) print sin(i) "," cos(3 * i) "," sin(i) * cos(3 * i) }' > large.csv
 "$PROGRAM" large.csv --shape 2,16,1 --seed 1 --steps 10 --warmups 0,10 --peaks 0.01,50 > out 2> err
