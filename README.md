@@ -61,9 +61,9 @@ It exits with 0 when it prints the table, even if no cell is stable, with 2 for 
 
 ## What's proved
 
-- **The grid.** A search is given the shape, steps and multiple from the command line, each seed that was asked for, once, and a board that holds each cell that was asked for, once.
+- **The grid.** A search is given the shape, steps, multiple and final rate from the command line, each seed that was asked for, once, and a board that holds each cell that was asked for, once.
 - **The header.** With `--header no`, the dataset has as many examples as the CSV reader finds rows in the whole file, and with `--header yes` it has one fewer. That it's the first row that's skipped, and which numbers are read, is only tested.
-- **Training.** Each run starts from its own seed's weights, and its starting loss is measured on those. Training only starts if every seed's starting loss is finite. A step moves every weight and bias down the slope that was measured at the run's current weights, by the scheduled rate.
+- **Training.** Each run starts from its own seed's weights, and its starting loss is measured on those. Training only starts if every seed's starting loss is finite. A step moves every weight and bias down the slope that was measured at the run's current weights, by the scheduled rate. That rate depends on the cell, the step, the budget and the final rate, and not on the seed.
 - **Stable.** A cell becomes stable only if every seed's run took every step there, and after each one the loss was finite and within the multiple. It becomes diverged only if one of its own runs diverged. That run's seed and step are recorded, and never replaced.
 - **Ruled out.** A cell is inferred, cut short or overruled only if a recorded divergence has a peak no higher and a warmup no shorter. Those three mean that none of its runs had begun, that some had begun but not all had finished, or that all had finished.
 - **Stopping.** Once such a divergence is recorded, in that cell or another, the cell isn't waiting, running or stable. Each seed's run checks that its cell is still running before every step, so it can only complete the step that it had been cleared for.
@@ -72,7 +72,8 @@ It exits with 0 when it prints the table, even if no cell is stable, with 2 for 
 - **Order.** Two completed searches of one grid have the same stable cells and answers, provided that no cell finished in one and diverged in the other.
 - **Several seeds.** A completed search's answer is the lowest of those from completed searches of the same grid with each seed alone, and is `none` if any of those is. That's provided that a cell that was stable together diverged for no seed alone, and one that diverged together wasn't stable for every seed alone.
 - **The table.** It has every cell on the board. Each mark is that of the cell which its row and column name, and reads `stable` only if that cell is. Each row has its own warmup's answer. A search that exits with 0 has printed that table.
-- **The rate** is between zero and the peak, and equals the peak from the warmup's last step on. Before that step it's below the peak, and on a straight line to within rounding. That last sentence is proved for peaks from 1e-30 to 1e30 and warmups of up to 10^12 steps.
+- **The rate** is between zero and the peak, and equals the peak at the warmup's last step, or at step 1 if the warmup is 0. Without a final rate it stays there. With one, the last step is at exactly that rate, if it comes after that step. No search starts with a final rate that would take a cell past its peak.
+- **The lines.** Before the warmup's last step, the rate is below the peak, and on a straight line to within rounding. After it, the rate is on the straight line to any final rate, to within about 10^-14 of the peak. Both are proved for peaks from 1e-30 to 1e30 and lines that end by step 10^12.
 
 The proofs stop in three places:
 
@@ -84,8 +85,9 @@ Nothing proves that a search ends, or that valid input is accepted.
 
 ## What's checked on every run
 
-If either of these fails, the program panics and prints no table.
+If any of these fails, the program panics and prints no table.
 
+- No step is taken in a cell whose rate would pass its peak.
 - No cell is still waiting or running when the search ends.
 - Each of the table's rows has a cell for each of its columns.
 
@@ -97,8 +99,9 @@ If either of these fails, the program panics and prints no table.
 - The loss and its gradient, against a plain version and numerical slopes.
 - The first row: with `--header yes` what it holds doesn't change the result, with `--header no` it's read as a later row would be, and without the option it's guessed or refused as above. It's refused if it isn't CSV or UTF-8.
 - Each option is refused if it's given twice, and exactly one of `--seed` and `--seeds` is needed.
+- A final rate is read as a peak is, and one that takes no cell past its peak is accepted.
 - Reading the options and the dataset, the default multiple of 10, and making the starting weights from the shape and seed.
 - A search that wouldn't fit in memory is refused, counting each seed's start, and one that has room isn't.
 - The message that names the lowest seed whose starting loss isn't finite.
 - The table's layout and legend, the step and the seed in `diverged@N(seed=S)`, and the log, where each divergence's lines stay together.
-- The built program on real threads, with 10,000 cells, with 200,000 examples and with 20,000 seeds.
+- The built program on real threads, with 10,000 cells (with and without a final rate), with 200,000 examples and with 20,000 seeds.

@@ -51,6 +51,13 @@ fn main() -> u8 {
       and grid.seed_count == setup.starts.size
   }
 
+  // No search starts with a cell whose rate would pass its peak.
+  claim before search.search(setup, grid, _) {
+    every entry in grid.entries {
+      not entry.cell.would_pass_peak(setup.steps, setup.final_rate)
+    }
+  }
+
   // It only returns 0 once it has printed the table of that search, and nothing else. `--help` ends
   // the program inside `cli.read`.
   claim if result == 0 {

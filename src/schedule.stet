@@ -18,6 +18,8 @@ fn peak_step(warmup: Warmup) -> Step { max(warmup, 1) }
 // Whether a run would pass its peak on the way to the final rate. It can't if its warmup leaves no
 // steps for that.
 pub fn Cell.would_pass_peak(self, steps: Step, final_rate: Rate?) -> Bool {
+  claim result == (final_rate is some(rate) and rate > @peak and steps > @warmup and steps > 1)
+
   final_rate is some(rate) and rate > @peak and peak_step(@warmup) < steps
 }
 
@@ -31,11 +33,20 @@ pub fn Cell.rate_at(self, step: Step, steps: Step, final_rate: Rate?) -> F64 {
   claim if step >= @warmup and final_rate is none { result == @peak }
   claim if step == steps > max(@warmup, 1) and final_rate is some(rate) { result == rate }
 
-  // These two depend on rounding, so they leave out the extremes of what a float can hold.
+  // The rest depend on rounding, so they leave out the extremes of what a float can hold.
   spec is_climbing = step < @warmup <= 1_000_000_000_000 and 1e-30 <= @peak <= 1e30
   claim if is_climbing { result < @peak }
   claim if is_climbing {
     (result * F64(@warmup) - @peak * F64(step)).abs() <= 1e-14 * @peak * F64(step)
+  }
+
+  // Each step of the line takes an equal share of the way from the peak to the final rate.
+  spec line_step = step - max(@warmup, 1)
+  spec line_steps = steps - max(@warmup, 1)
+  spec is_falling = line_step > 0 and steps <= 1_000_000_000_000 and 1e-30 <= @peak <= 1e30
+  claim if is_falling and final_rate is some(rate) {
+    ((@peak - result) * F64(line_steps) - (@peak - rate) * F64(line_step)).abs()
+      <= 1e-14 * @peak * F64(line_steps)
   }
 
   if step < @warmup { return @peak * (F64(step) / F64(@warmup)) }
@@ -45,5 +56,10 @@ pub fn Cell.rate_at(self, step: Step, steps: Step, final_rate: Rate?) -> F64 {
   top = peak_step(@warmup)
   if step == top { return @peak }
   if step == steps { return last_rate }
-  @peak - (@peak - last_rate) * (F64(step - top) / F64(steps - top))
+  share = F64(step - top) / F64(steps - top)
+  drop = @peak - last_rate
+  prove 0.0 <= share <= 1.0
+  prove 0.0 <= drop <= @peak
+  prove 0.0 <= drop * share <= drop
+  @peak - drop * share
 }
