@@ -23,7 +23,8 @@
 - Steps count from 1, so warmups of 0 and 1 both start at the peak.
 - With `--final-rate`, the rate moves in equal steps from the peak, at the warmup's last step, to exactly that rate at the run's last step. A warmup that fills the budget ends at the peak, and so does a run of one step.
 - A final rate that's above any peak is refused with code 2, unless no run has a step after its warmup. It may equal a peak.
-- A final rate is read as the nearest float, as a peak is, so `-0` and `1e-999` both mean 0. A step at a rate of 0 is taken and judged like any other.
+- A final rate is read as the nearest float, as a peak is, so `-0` and `1e-999` both mean 0.
+- A step at a rate of 0 is taken and judged like any other, so it still diverges if a slope has overflowed.
 - With a peak outside 1e-30 to 1e30, or over 10^12 steps, rounding may take the rate off its straight lines, or to the peak early.
 - Each seed's starting loss is measured before any training. If one isn't finite, the dataset is refused, and with several seeds the message names the lowest such seed.
 - A loss of exactly the multiple hasn't diverged. The multiple is at least 1.

@@ -373,10 +373,11 @@ fn lowest(answers: [Text]) -> Text {
 // The seeds may come in any order, or repeat themselves.
 test "each answer is the lowest that the seeds give one at a time" (seeds: [i8; 3]) with scenarios {
   jobs = each(1, 2, 8)
+  command = each(xor_grid, "{xor_grid} --final-rate 0.4")
   with_tool(() => {
-    alone = seeds.map(seed => answers(run_command("{xor_grid} --seed {seed}").stdout))
+    alone = seeds.map(seed => answers(run_command("{command} --seed {seed}").stdout))
     list = seeds.map(seed => "{seed}").join(",")
-    result = simulate(only: [], () => run_command("{xor_grid} --seeds {list} --jobs {jobs}"))
+    result = simulate(only: [], () => run_command("{command} --seeds {list} --jobs {jobs}"))
     expect answers(result.stdout) == [0, 1].map(row => lowest(alone.map(column => column[row])))
   })
 }

@@ -41,6 +41,13 @@ test "a step at a rate of 0 counts, and leaves the loss as it was" {
   expect run.step() == :finished and run.measurement.loss == 4.0
 }
 
+// The first step leaves the loss finite, but not its slope.
+test "a slope that has overflowed diverges at any rate, even 0" {
+  setup = setup_for("1.3e154,0", [1, 1], [1], 2, 10.0, each(0.0, 7e-309))
+  expect train_alone(setup, Cell { warmup: 0, peak: 7e-309 })
+    is :diverged(Divergence { step: 2, .. })
+}
+
 // The seed makes no difference on the parabola, so only other rates could change a seed's loss.
 test "all of a cell's seeds train with the same rates" (seeds: [i16; 3]) {
   setup = setup_for("0,1", [1, 1], seeds.map(seed => Int(seed)), 6, 10.0, 0.5)
