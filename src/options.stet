@@ -9,17 +9,17 @@ import ./training { Growth }
 
 // Finds the highest stable peak learning rate for each warmup length.
 pub data Options {
-  dataset: cli.File,  // a CSV file, with each example's inputs and then its targets
-  header: Header?,  // whether the first row is a header (guessed, unless you say)
-  layers: Layers,  // the width of each layer, from inputs to outputs, as in 2,16,1
-  seed: Int?,  // picks the starting weights (either this or --seeds is required)
-  seeds: SeedList?,  // several seeds, which must all be stable, as in 1,2,3
-  steps: Step,  // how many steps each run takes
-  warmups: Warmups,  // the warmup lengths to try, in steps, as in 0,10,100
-  peaks: Peaks,  // the peak rates to try, as in 0.01,0.1,1
-  final_rate: FinalRate?,  // after the warmup, fall in a straight line to R (0 to the lowest peak)
+  dataset: cli.File,          // a CSV file, with each example's inputs and then its targets
+  header: Header?,            // whether the first row is a header (guessed, unless you say)
+  layers: Layers,             // the width of each layer, from inputs to outputs, as in 2,16,1
+  seed: Int?,                 // picks the starting weights (either this or --seeds is required)
+  seeds: SeedList?,           // several seeds, which must all be stable, as in 1,2,3
+  steps: Step,                // how many steps each run takes
+  warmups: Warmups,           // the warmup lengths to try, in steps, as in 0,10,100
+  peaks: Peaks,               // the peak rates to try, as in 0.01,0.1,1
+  final_rate: FinalRate?,     // after warmup, fall in a straight line to R (0 to the lowest peak)
   max_growth: Growth = 10.0,  // a run diverges if its loss passes this multiple of its start
-  jobs: Jobs?,  // how many runs go at once (one for each core, unless you say)
+  jobs: Jobs?,                // how many runs go at once (one for each core, unless you say)
 }
   where (seed is none) != (seeds is none), "give either --seed or --seeds, but not both",
     warmups.items.all(warmup => warmup <= steps),
