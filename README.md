@@ -61,23 +61,24 @@ It exits with 0 when it prints the table, even if no cell is stable, with 2 for 
 
 ## What's proved
 
-- **The grid.** A search is given the shape, steps, multiple and final rate from the command line, each seed that was asked for, once, and a board that holds each cell that was asked for, once.
-- **The header.** With `--header no`, the dataset has as many examples as the CSV reader finds rows in the whole file, and with `--header yes` it has one fewer. That it's the first row that's skipped, and which numbers are read, is only tested.
+- **The grid.** A search uses the shape, steps, multiple and final rate that were read from the command line. It starts with each seed and each cell that was asked for, once.
+- **The header.** With `--header no`, there's an example for each row that the CSV reader returns, and with `--header yes` there's one fewer. That those are all of the file's rows, that it's the first that's skipped, and which numbers are read, is only tested.
 - **Training.** Each run starts from its own seed's weights, and its starting loss is measured on those. Training only starts if every seed's starting loss is finite. A step moves every weight and bias down the slope that was measured at the run's current weights, by the scheduled rate. That rate depends on the cell, the step, the budget and the final rate, and not on the seed.
 - **Stable.** A cell becomes stable only if every seed's run took every step there, and after each one the loss was finite and within the multiple. It becomes diverged only if one of its own runs diverged. That run's seed and step are recorded, and never replaced.
-- **Ruled out.** A cell is inferred, cut short or overruled only if a recorded divergence has a peak no higher and a warmup no shorter. Those three mean that none of its runs had begun, that some had begun but not all had finished, or that all had finished.
-- **Stopping.** Once such a divergence is recorded, in that cell or another, the cell isn't waiting, running or stable. Each seed's run checks that its cell is still running before every step, so it can only complete the step that it had been cleared for.
-- **Jobs.** The board hands out each run at most once, a cell at a time and from its lowest seed up, and passes over none that's waiting. Each job trains every run that it takes, and only ends when the board says that none is waiting.
+- **Ruled out.** A cell is inferred, cut short or overruled only if a recorded divergence has a peak no higher and a warmup no shorter. An inferred cell had begun none of its runs, an overruled one had finished them all, and one that's cut short was in between.
+- **Stopping.** Once such a divergence is recorded, in that cell or another, the cell can't start, go on or count as stable. Each seed's run checks its cell before every step, so it completes at most the step that it's on.
+- **Jobs.** Each run is handed out at most once, a cell at a time and from its lowest seed up, and none that's waiting is passed over. Each job trains every run that it takes, and only ends when none is waiting.
 - **The answer.** The highest stable peak is the highest of that warmup's stable cells, and is below every peak that diverged with a warmup at least as long.
-- **Order.** Two completed searches of one grid have the same stable cells and answers, provided that no cell finished in one and diverged in the other.
-- **Several seeds.** A completed search's answer is the lowest of those from completed searches of the same grid with each seed alone, and is `none` if any of those is. That's provided that a cell that was stable together diverged for no seed alone, and one that diverged together wasn't stable for every seed alone.
-- **The table.** It has every cell on the board. Each mark is that of the cell which its row and column name, and reads `stable` only if that cell is. Each row has its own warmup's answer. A search that exits with 0 has printed that table.
-- **The rate** is between zero and the peak, and equals the peak at the warmup's last step, or at step 1 if the warmup is 0. Without a final rate it stays there. With one, the last step is at exactly that rate, if it comes after that step. No search starts with a final rate that would take a cell past its peak.
-- **The lines.** Before the warmup's last step, the rate is below the peak, and on a straight line to within rounding. After it, the rate is on the straight line to any final rate, to within about 10^-14 of the peak. Both are proved for peaks from 1e-30 to 1e30 and lines that end by step 10^12.
+- **Order.** Two completed searches of one grid have the same stable cells and answers, whichever runs ended first.
+- **Several seeds.** A completed search's answer is the lowest of those that the same grid gives with each seed alone, and is `none` if any of those is.
+- **The table.** It has every cell of the search. Each mark is that of the cell which its row and column name, and reads `stable` only if that cell is. Each row has its own warmup's answer. A search that exits with 0 has printed that table.
+- **The rate** is between zero and the peak, and equals the peak at the warmup's last step, or at step 1 if the warmup is 0. Without a final rate it stays there. With one, the run ends at exactly that rate, if it has steps left after reaching the peak. No search starts with a final rate that would take a cell past its peak. Refusing a warmup that's longer than the budget, and so would never reach its peak, is only tested.
+- **The lines.** Before the warmup's last step, the rate is below the peak, on the straight line up from zero. After it, the rate is on the straight line to the final rate, if there is one. Rounding moves it off either line by at most about 10^-14 times the peak. This is proved for peaks from 1e-30 to 1e30, and up to 10^12 steps.
 
-The proofs stop in three places:
+The proofs stop in four places:
 
-- They cover each of the board's methods, and the calls that each job makes, but don't follow the board from one thread to another.
+- They cover each change to the record of cells that the jobs share, and what each job does, but don't follow that record from one thread to another.
+- **Order** and **Several seeds** assume that a seed's run in a cell ends the same way in every search that lets it end. That's only tested.
 - They take the measured loss and slopes as given, and don't say that those are right.
 - They cover the text in each of the table's cells, but not how a column's title names its peak, how numbers are written, or how the rows and columns are ordered and lined up.
 
