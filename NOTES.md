@@ -1,13 +1,13 @@
 # Notes
 
 ## Open questions about the spec
-- **May `--final-rate` be above a peak?** Its ticket allows any rate of 0 or more, and has the last step taken at exactly that rate. For a lower peak, that breaks rule 4, and holding the rate at the peak instead would break rule 8. So for now such a command is refused. If the rate may rise after the warmup, rule 4 has to be about the warmup alone, as SPEC.md's wording could be read.
+None.
 
 ## Rules that must always hold
 1. A cell is reported stable only if every seed that I listed took every step there without diverging.
 2. A cell is skipped or stopped only when a recorded divergence has a peak no higher and a warmup no shorter.
 3. Once any seed's divergence settles a cell or rules it out, no seed takes a new step there.
-4. The rate at any step lies between zero and the peak, and reaches the peak exactly at the warmup's last step.
+4. The rate at any step of the whole run lies between zero and the peak, and reaches the peak exactly at the warmup's last step.
 5. I'm never told that a peak is stable when a peak no higher diverged with a warmup no shorter.
 6. The same command gives me the same highest stable peaks, however many runs go at once and whichever ends first.
 7. With `--header yes`, what the first row holds never changes my answer. With `--header no`, no row is ever skipped as a header.
