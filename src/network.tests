@@ -81,3 +81,41 @@ test "a shape needs inputs, outputs and weights that can be counted" {
   expect Shape.of([2, 1 << 40, 1 << 40, 1]) is none
   expect Shape.of([3, 9, 2])?.example_width() == 5
 }
+
+// What a dataset's column may hold. A faint one is from 1e-290 down to the smallest float.
+type Column = ordinary | zeros | faint(u8)
+
+fn Column.written(self, row: Int, place: Int) -> Text {
+  number = F64((row + 1) * (place + 1)).sin().to_fixed(2)
+  match self {
+    :ordinary => number
+    :zeros => "0"
+    :faint(n) => "{number}e-{290 + Int(n) % 34}"
+  }
+}
+
+fn has_subnormal(numbers: [F64]) -> Bool {
+  numbers.any(number => 0.0 < number.abs() < F64.smallest_normal())
+}
+
+// Processors can take a hundred times as long to multiply a subnormal number. Training may pass
+// through them, but mustn't stay there.
+test "few steps work on subnormal numbers" (drawn: [Column; 3], seed: u8) {
+  columns = [Column.ordinary, drawn[0], drawn[1], drawn[2]]
+  rows = List.filled_by(4, row => List.filled_by(4, at => columns[at].written(row, at)).join(","))
+  examples = dataset.parse(rows.join("\n"), 4)
+  widths: List<Width> = each([2, 2], [2, 1, 2])
+
+  var network = Network.new(shape_of(widths), seed), slow_steps = 0
+  for _ in 0..2000 {
+    measurement = network.measure(examples)
+    network.descend(measurement, 0.8)
+    layers = network.layers + measurement.gradient
+    slow_steps += Int(
+      has_subnormal(examples.numbers)
+        or layers.any(layer => has_subnormal(layer.weights) or has_subnormal(layer.biases))
+    )
+  }
+
+  expect slow_steps <= 200
+}
