@@ -53,6 +53,7 @@ R is a rate of 0 or more, not a fraction of the peak, and it serves every cell a
 - **Without `--header`,** the first row is skipped if it has a name and no number. It's refused if it has three or more columns and reads exactly `0,1,2` and so on, apart from spaces and CSV quotes. That guess has a limit: any other header of numbers, such as `0,1` or `1,2,3`, is trained on, and a first example that holds only words, such as `NA,NA,NA`, is skipped.
 - **The network** is fully connected, with tanh in its hidden layers and a linear output. `--shape` gives the widths from inputs to outputs, and a seed picks the starting weights, which all of that seed's runs share.
 - **A step** is plain gradient descent on the mean squared error of the whole dataset.
+- **Tiny numbers count as 0,** because processors are very slow on the smallest floats. That's any number in the dataset, and any weight or bias after a step, that's smaller than 1e-200 in size. So if the targets are all 0, a run may come to fit them exactly during its warmup, and then no peak makes it diverge.
 - **A run diverges** when its loss isn't finite, or is more than `--max-growth` times its own seed's starting loss (10 by default).
 - **`--jobs N`** sets how many runs go at once, even in one cell. The default is one for each core.
 - **An option that's given twice** is refused, even if its values are equal.
@@ -63,7 +64,7 @@ It exits with 0 when it prints the table, even if no cell is stable, with 2 for 
 
 - **The grid.** A search uses the shape, steps, multiple and final rate that were read from the command line. It starts with each seed and each cell that was asked for, once.
 - **The header.** With `--header no`, there's an example for each row that the CSV reader returns, and with `--header yes` there's one fewer. That those are all of the file's rows, that it's the first that's skipped, and which numbers are read, is only tested.
-- **Training.** Each run starts from its own seed's weights, and its starting loss is measured on those. Training only starts if every seed's starting loss is finite. A step moves every weight and bias down the slope that was measured at the run's current weights, by the scheduled rate. That rate depends on the cell, the step, the budget and the final rate, and not on the seed.
+- **Training.** Each run starts from its own seed's weights, and its starting loss is measured on those. Training only starts if every seed's starting loss is finite. A step moves every weight and bias down the slope that was measured at the run's current weights, by the scheduled rate, and sets it to 0 just if that leaves it smaller than 1e-200. That rate depends on the cell, the step, the budget and the final rate, and not on the seed.
 - **Stable.** A cell becomes stable only if every seed's run took every step there, and after each one the loss was finite and within the multiple. It becomes diverged only if one of its own runs diverged. That run's seed and step are recorded, and never replaced.
 - **Ruled out.** A cell is inferred, cut short or overruled only if a recorded divergence has a peak no higher and a warmup no shorter. An inferred cell had begun none of its runs, an overruled one had finished them all, and one that's cut short was in between.
 - **Stopping.** Once such a divergence is recorded, in that cell or another, the cell can't start, go on or count as stable. Each seed's run checks its cell before every step, so it completes at most the step that it's on.
@@ -98,6 +99,7 @@ If any of these fails, the program panics and prints no table.
 - A seed's run goes the same way with other seeds as without, so the whole command's answers are the lowest of each seed's own.
 - Runs overlap, and one is stopped while it's under way. On real threads, there's one job for each core unless `--jobs` is given, and eight seeds of one cell go at once.
 - The loss and its gradient, against a plain version and numerical slopes.
+- A target column of zeros takes about as long as any other. Columns of zeros or of tiny numbers don't keep training on subnormal floats.
 - The first row: with `--header yes` what it holds doesn't change the result, with `--header no` it's read as a later row would be, and without the option it's guessed or refused as above. It's refused if it isn't CSV or UTF-8.
 - Each option is refused if it's given twice, and exactly one of `--seed` and `--seeds` is needed.
 - A final rate is read as a peak is, and one that takes no cell past its peak is accepted.

@@ -1,6 +1,7 @@
 // Reads the examples to train on, from CSV.
 import csv
 import system
+import ./tiny
 
 pub type Width = Int where it >= 1
 
@@ -105,7 +106,7 @@ fn is_numeral(word: Str) -> Bool {
 
 fn parse_number(text: Str) -> F64? {
   number = try text.trim().to_float()
-  if number.is_finite() { number } else { none }
+  if number.is_finite() { tiny.flush(number) } else { none }
 }
 
 pub fn Dataset.example_count(self) -> Int { @numbers.size / @width }

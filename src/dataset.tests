@@ -12,6 +12,10 @@ test "what is written reads back the same" (first: (i32, i32), rest: List<(i32, 
   expect parse(text, 2).numbers == numbers
 }
 
+test "only a number that's smaller than 1e-200 is read as 0" {
+  expect parse("1e-200,-1e-200\n9.9e-201,-5e-324\n", 2).numbers == [1e-200, -1e-200, 0.0, 0.0]
+}
+
 test "a file without examples is refused" {
   expect parse(each("", "\n\n", "x,y\n"), 2) fails Problem.no_examples
 }

@@ -201,6 +201,13 @@ test "a first row of numbers is trained on, unless it's said to be a header" wit
   })
 }
 
+test "a very small target gives the same table as an ordinary one" with scenarios {
+  with_tool(() => {
+    expect search_file("0,1e-150\n", shape: "1,1").stdout.cut_text("\n\n").0
+      == table_without_first_row
+  })
+}
+
 test "a first row of words is refused if it's said to be an example" with scenarios {
   with_tool(() => {
     expect search_file("NA,NA,NA\n0,0,1\n", "--header no")

@@ -3,6 +3,7 @@
 import math
 import random
 import ./dataset { Dataset, Width }
+import ./tiny
 
 // The width of each layer, from the inputs to the outputs.
 pub type Shape { pub readonly widths: List<Width> } where widths.size >= 2
@@ -74,22 +75,33 @@ pub fn Network.measure(self, examples: Dataset) -> Measurement {
 pub fn Network.descend(edit self, measurement: Measurement, rate: F64) {
   require measurement.gradient.size == @layers.size
 
-  // Every weight and bias moves down its own slope, by the rate.
+  // Every weight and bias moves down its own slope, by the rate, and becomes 0 if that leaves it
+  // tiny.
   claim @layers.size == (old @layers).size
   claim every at, slopes in measurement.gradient {
-    is_scaled_sum(@layers[at].weights, (old @layers)[at].weights, slopes.weights, -rate)
-      and is_scaled_sum(@layers[at].biases, (old @layers)[at].biases, slopes.biases, -rate)
+    has_moved(@layers[at].weights, (old @layers)[at].weights, slopes.weights, rate)
+      and has_moved(@layers[at].biases, (old @layers)[at].biases, slopes.biases, rate)
   }
 
   for at, slopes in measurement.gradient {
-    add_scaled(edit @layers[at].weights, slopes.weights, -rate)
-    add_scaled(edit @layers[at].biases, slopes.biases, -rate)
+    move_down(edit @layers[at].weights, slopes.weights, rate)
+    move_down(edit @layers[at].biases, slopes.biases, rate)
   }
 }
 
-spec fn is_scaled_sum(sums: [F64], starts: [F64], terms: [F64], scale: F64) -> Bool {
-  sums.size == starts.size == terms.size
-    and every at, sum in sums { identical(sum, starts[at] + scale * terms[at]) }
+fn move_down(edit weights: [F64], slopes: [F64], rate: F64) {
+  require weights.size == slopes.size
+
+  claim has_moved(weights, old weights, slopes, rate)
+
+  for at, slope in slopes { weights[at] = tiny.flush(weights[at] - rate * slope) }
+}
+
+spec fn has_moved(ends: [F64], starts: [F64], slopes: [F64], rate: F64) -> Bool {
+  ends.size == starts.size == slopes.size and every at, end in ends {
+    moved = starts[at] - rate * slopes[at]
+    identical(end, if moved.abs() < 1e-200 { 0.0 } else { moved })
+  }
 }
 
 fn Layer.zeros(input_count: Width, unit_count: Int) -> Layer {
@@ -124,8 +136,6 @@ fn Layer.add_slopes(edit self, inputs: [F64], slopes: [F64]) {
 
 fn add_scaled(edit totals: [F64], terms: [F64], scale: F64) {
   require totals.size == terms.size
-
-  claim is_scaled_sum(totals, old totals, terms, scale)
 
   for at, term in terms { totals[at] += scale * term }
 }
