@@ -43,3 +43,81 @@ done
 measure 170 large.csv --shape 2,1 $one_run
 expect_within_limit
 [ $code -eq 0 ] || give_up 'expected a table'
+
+# Finds what a search needs when there's plenty of room. With less than that it has to keep to the
+# limit, by a refusal that $1 accepts if need be. With twice as much it has to end the same way.
+expect_limits_kept() {
+  check_refusal=$1
+  shift
+  measure 20000 "$@"
+  need=$used usual_code=$code
+  mv out expected
+  for percent in 20 40 60 75 90; do
+    megabytes=$((need * percent / 100))
+    [ $megabytes -ge 16 ] || continue  # The runtime takes no lower limit.
+    measure $megabytes "$@"
+    expect_within_limit
+    [ $code -eq $usual_code ] || $check_refusal
+  done
+
+  measure $((2 * need)) "$@"
+  [ $code -eq $usual_code ] && cmp -s expected out || give_up "it only needs $need MB"
+}
+
+# Reads a dataset from standard input, which has $2 inputs and one target unless it's at fault.
+try_dataset() {
+  what=$1
+  cat > data.csv
+  expect_limits_kept expect_dataset_refused data.csv --shape $2,1 $one_run
+}
+
+# Prints $1, $2 times over, and then $3.
+repeat() {
+  awk -v part="$1" -v count=$2 -v end="${3:-}" 'BEGIN {
+    for (i = 0; i < 1000; i++) block = block part
+    for (; count >= 1000; count -= 1000) printf "%s", block
+    for (; count > 0; count--) printf "%s", part
+    printf "%s", end
+  }'
+}
+
+# A dataset can take its room in its text, its numbers, a row's cells or a single cell.
+head -1000000 large.csv | try_dataset 'long numbers' 2
+repeat '0,1,1\n' 2000000 | try_dataset 'short numbers' 2
+repeat '"0","1","1"\r\n' 1500000 | try_dataset 'quoted numbers' 2
+repeat '\n' 30000000 '0,1,1' | try_dataset 'empty lines' 2
+repeat '0.8414709848078965,' 1000000 '1\n' | try_dataset 'one wide row' 1000000
+repeat ' ' 40000000 '0,1,1\n' | try_dataset 'one long cell' 2
+{ printf '"'; repeat 'a,""b""\n' 5000000 '",y,z\n0,1,1\n'; } | try_dataset 'a long header' 2
+for column in 0 1 2 3 4 5 6 7; do
+  repeat '0,' $column; repeat ' ' 5000000; repeat '0,' $((7 - column)) '1\n'
+done | try_dataset 'a long cell in each column' 7
+
+# These end with code 2 if there's room to find the fault.
+repeat ',' 3000000 | try_dataset 'too many columns' 2
+repeat '"\n",' 2000000 | try_dataset 'too many columns, on many lines' 2
+{ printf '"'; head -700000 large.csv; } | try_dataset 'a stray quote' 2
+head -700000 large.csv | tr '\n' '\r' | try_dataset 'lines that end in CR' 2
+
+# The text's room is free again for training. Together they'd need 230 MB.
+what='a large dataset and a large network'
+{ repeat '\n' 80000000; echo 0,1,1; } > data.csv
+measure 170 data.csv --shape 2,2000,2000,1 $one_run
+expect_within_limit
+[ $code -eq 0 ] || give_up 'expected a table'
+
+# A pipe is read, and refused once it's known not to fit.
+what='a pipe'
+cat large.csv | {
+  measure 170 /dev/stdin --shape 2,1 $one_run
+  expect_within_limit
+  [ $code -eq 0 ] || give_up 'expected a table'
+}
+
+for megabytes in 40 65 120; do
+  cat large.csv | {
+    measure $megabytes /dev/stdin --shape 2,1 $one_run
+    expect_within_limit
+    expect_dataset_refused
+  }
+done
