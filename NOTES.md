@@ -14,6 +14,7 @@ None.
 8. No value that I give for an option is silently replaced by another.
 9. Each warmup's highest stable peak is exactly the lowest of those that my seeds give one at a time, and is `none` if any gives `none`. That's so for any number of jobs, and any order of the seeds.
 10. All of a cell's seeds train with the same rates.
+11. A search that would pass my memory limit by more than a tenth and a further 10 MB is refused first. One that needs under half of it runs.
 
 ## Other rules
 - A divergence rules out the same peak with a shorter warmup, as well as higher peaks. So a peak that would finish with no warmup isn't reported if it diverges with a longer one.
@@ -35,4 +36,5 @@ None.
 - The dataset isn't scaled or shuffled. Blank lines aren't rows, so `--header` is about the first line that isn't blank.
 - A first row must be valid CSV and UTF-8, even with `--header yes`. A stray quote, a space outside a cell's quotes or a Latin-1 name is refused with code 2.
 - Without `--header`, blanks, `inf` and `nan` don't count as a header's names. A first row of column numbers gets the message about `--header` even if it doesn't fit the shape.
+- A dataset is refused with code 102, before it's parsed, if its text, its numbers and a row of its cells wouldn't fit in memory together. That comes before any fault in it is reported. The text doesn't count against training.
 - Nothing but memory limits the shape or the number of seeds. A search is refused before it starts, with code 102, if one copy of the examples, each seed's starting network and the runs that can go at once would need more than the machine or container has, or than `STET_MEMORY` if that's lower. Swap, the grid itself and what other programs use aren't counted. The code is 2 if the weights can't even be counted.

@@ -58,7 +58,9 @@ R is a rate of 0 or more, not a fraction of the peak, and it serves every cell a
 - **`--jobs N`** sets how many runs go at once, even in one cell. The default is one for each core.
 - **An option that's given twice** is refused, even if its values are equal.
 
-It exits with 0 when it prints the table, even if no cell is stable, with 2 for a bad option or dataset, with 3 if the table can't be written, and with 102 if the runs wouldn't fit in memory.
+It exits with 0 when it prints the table, even if no cell is stable, with 2 for a bad option or dataset, with 3 if the table can't be written, and with 102 if the dataset or the runs wouldn't fit in memory.
+
+The memory limit is the machine's or the container's, or `STET_MEMORY` if that's lower. Reading takes the dataset's text and 8 bytes for each number, and training keeps just the numbers. The estimate may be low by a tenth and a further 10 MB, and leaves out swap, the grid and other programs. A pipe's size isn't known beforehand, so it's read as far as the limit before it's refused, and a container may kill the program first.
 
 ## What's proved
 
@@ -105,6 +107,7 @@ If any of these fails, the program panics and prints no table.
 - A final rate is read as a peak is, and one that takes no cell past its peak is accepted.
 - Reading the options and the dataset, the default multiple of 10, and making the starting weights from the shape and seed.
 - A search that wouldn't fit in memory is refused, counting each seed's start, and one that has room isn't.
+- The memory that the built program really uses, against its limit, with datasets of many forms and a pipe.
 - The message that names the lowest seed whose starting loss isn't finite.
 - The table's layout and legend, the step and the seed in `diverged@N(seed=S)`, and the log, where each divergence's lines stay together.
 - The built program on real threads, with 10,000 cells (with and without a final rate), with 200,000 examples and with 20,000 seeds.

@@ -4,6 +4,7 @@ import cli
 import cores
 import io
 import runtime
+import system
 import ./board { Board }
 import ./dataset { Dataset }
 import ./memory
@@ -66,19 +67,25 @@ fn main() -> u8 {
 
   given = cli.read<Options>("warmup-finder", reject_repeats: true) catch e { return cli.report(e) }
   shape = given.layers.shape
-  text = io.read_text(given.dataset.path()) catch e {
-    return io.report(bad_input, "warmup-finder: {e}")
-  }
-
-  examples = dataset.parse(text, shape.example_width(), given.header) catch e {
-    return io.report(bad_input, "warmup-finder: {given.dataset.text()}: {e}")
+  limit = runtime.read(:memory_limit)
+  examples = read_examples(given, limit) catch e {
+    file = given.dataset.text()
+    return match e {
+      io.Error { reason: :too_large, .. } => io.report(
+        out_of_memory,
+        "warmup-finder: {file}: the dataset is larger than the memory limit",
+      )
+      io.Error(error) => io.report(bad_input, "warmup-finder: {error}")
+      memory.Shortage(shortage) => io.report(out_of_memory, "warmup-finder: {file}: {shortage}")
+      dataset.Problem(problem) => io.report(bad_input, "warmup-finder: {file}: {problem}")
+    }
   }
 
   seeds = given.all_seeds()
   grid = Board(given.warmups.items, given.peaks.items, seeds.numbers.size)
   jobs = given.jobs else cores.count()
   runs = min(jobs, grid.entries.size * grid.seed_count)
-  memory.check_room(shape, examples, grid.seed_count, runs, runtime.read(:memory_limit)) catch e {
+  memory.check_room(shape, examples, grid.seed_count, runs, limit) catch e {
     counts: LogLine = if grid.seed_count == 1 { "--jobs" } else { "--seeds or --jobs" }
     return io.report(
       out_of_memory,
@@ -101,4 +108,11 @@ fn main() -> u8 {
   }
 
   0
+}
+
+// The file's text is freed when this returns, so training has its room.
+fn read_examples(given: Options, memory_limit: Int?) -> Dataset {
+  text = io.read_text(given.dataset.path(), memory_limit else system.no_limit)
+  memory.check_room_to_parse(text, memory_limit)
+  dataset.parse(text, given.layers.shape.example_width(), given.header)
 }

@@ -1,5 +1,6 @@
 // Works out whether a search fits in memory. The system may grant more memory than it has, and then
-// kill the program without a message, so this is asked before any network is made.
+// kill the program without a message, so this is asked before the dataset is parsed, and again
+// before any network is made.
 import ./dataset { Dataset }
 import ./network { Shape }
 import ./seeds { SeedCount }
@@ -7,23 +8,79 @@ import ./seeds { SeedCount }
 const bytes_per_number = 8.0
 const bytes_per_megabyte = 1_048_576.0
 const bytes_per_page = 4096.0
-const bookkeeping_per_layer = 80.0  // This is in bytes, and was measured on narrow networks.
+const bookkeeping_per_layer = 80.0   // This is in bytes, and was measured on narrow networks.
+const bookkeeping_per_column = 48.0  // This is in bytes too, and was measured on wide rows.
+const csv_marks = ascii_set(",\"\r\n")
 
-pub type Shortage { needed_bytes: F64, limit_bytes: F64, runs: Int }
+type Work = reading | training(runs: Int)
+
+pub type Shortage { needed_bytes: F64, limit_bytes: F64, work: Work }
 
 Shortage is Shown {
   fn text(self) -> LogLine {
     needed = (@needed_bytes / bytes_per_megabyte).ceil()
     limit = (@limit_bytes / bytes_per_megabyte).floor()
-    "training {@runs} at a time needs about {needed} MB of memory, but the limit is {limit} MB"
+    work: LogLine = match @work {
+      :reading => "reading the dataset"
+      :training(runs) => "training {runs} at a time"
+    }
+
+    "{work} needs about {needed} MB of memory, but the limit is {limit} MB"
   }
+}
+
+// Fails if a dataset's text, and what it's parsed into, would need more than `limit` bytes.
+pub fn check_room_to_parse(text: Str, limit: Int?) {
+  limit_bytes = F64(limit else return)
+  needed_bytes = bytes_to_parse(text)
+  if needed_bytes > limit_bytes { fail Shortage { needed_bytes, limit_bytes, work: :reading } }
+}
+
+fn bytes_to_parse(text: Str) -> F64 {
+  extent = extent_of(text.bytes)
+
+  // The CSV reader copies each cell, and keeps the room that each column's longest has taken.
+  copies = min(F64(extent.columns) * F64(extent.longest_cell), F64(text.size))
+  for_reader = bookkeeping_per_column * F64(extent.columns) + copies
+  F64(text.size) + for_reader + bytes_per_number * F64(extent.numbers)
+}
+
+// `numbers` counts the cells that could hold one of an example's, and `columns` is the most cells
+// in any row.
+data Extent { numbers: Int = 0, columns: Int = 1, longest_cell: Int = 0 }
+
+// Measures CSV text without copying any of it.
+fn extent_of(text: [u8]) -> Extent {
+  var extent = Extent {}, at = 0, cell_start = 0, column = 1, is_quoted = false
+  while text[at..].find_in(csv_marks) is some(offset) {
+    mark = text[at + offset]
+    at += offset + 1
+    if mark == '"' { is_quoted = not is_quoted }
+    if mark == '"' or is_quoted { continue }
+
+    extent.add_cell(at - 1 - cell_start, column, ends_row: mark != ',')
+    cell_start = at
+    column = if mark == ',' { column + 1 } else { 1 }
+  }
+
+  extent.add_cell(text.size - cell_start, column, ends_row: true)
+  extent
+}
+
+fn Extent.add_cell(edit self, size: Int, column: Int, ends_row: Bool) {
+  is_alone = column == 1 and ends_row
+  if size > 0 and not is_alone { @numbers += 1 }
+  @columns = max(@columns, column)
+  @longest_cell = max(@longest_cell, size)
 }
 
 // Fails if the seeds, with `runs` runs at once, would need more than `limit` bytes.
 pub fn check_room(shape: Shape, examples: Dataset, seed_count: SeedCount, runs: Int, limit: Int?) {
   limit_bytes = F64(limit else return)
   needed_bytes = bytes_needed(shape, examples, seed_count, runs)
-  if needed_bytes > limit_bytes { fail Shortage { needed_bytes, limit_bytes, runs } }
+  if needed_bytes > limit_bytes {
+    fail Shortage { needed_bytes, limit_bytes, work: :training(runs) }
+  }
 }
 
 // This counts in floats, since the total may not fit in an Int.

@@ -1,3 +1,5 @@
+import csv
+
 fn check_for(widths: [dataset.Width], runs: Int, limit: Int?, seed_count: SeedCount = 1) {
   shape = Shape.of(widths) else panic("that's a shape")
   check_room(shape, dataset.parse("0,1,1\n1,1,0\n", 3), seed_count, runs, limit)
@@ -23,6 +25,35 @@ test "a need that's beyond any Int is refused, unless there's no limit" {
 }
 
 test "a refusal says how much memory is needed" {
-  expect "{Shortage { needed_bytes: 3e8, limit_bytes: 1e8, runs: 4 }}"
+  expect "{Shortage { needed_bytes: 3e8, limit_bytes: 1e8, work: :training(4) }}"
     == "training 4 at a time needs about 287 MB of memory, but the limit is 95 MB"
+  expect "{Shortage { needed_bytes: 3e8, limit_bytes: 1e8, work: :reading }}"
+    == "reading the dataset needs about 287 MB of memory, but the limit is 95 MB"
+}
+
+// There are 14 bytes of text, 48 of numbers, and 3 columns that take 48 + 3 each.
+test "a dataset fits if the limit covers its text, its numbers and a row" {
+  check_room_to_parse("0,1,1\n1,1,0.5\n", 215)
+  expect check_room_to_parse("0,1,1\n1,1,0.5\n", 214) fails Shortage { work: :reading, .. }
+}
+
+type Piece = digit | comma | line_end | crlf | quoted
+
+test "a text's extent is that of the rows which the CSV reader finds" (pieces: List<Piece>) {
+  text = pieces
+    .map(piece => match piece {
+      :digit => "7"
+      :comma => ","
+      :line_end => "\n"
+      :crlf => "\r\n"
+      :quoted => ",\"a,\n\"\"\","
+    })
+    .join("")
+  rows = csv.rows(text, ',')
+
+  extent = extent_of(text.bytes)
+  expect extent.numbers
+    == rows.filter(row => row.size > 1).sum(row => row.count(cell => cell != ""))
+  expect extent.columns == (rows.map(row => row.size).max() else 1)
+  expect rows.all(row => row.all(cell => cell.size <= extent.longest_cell))
 }
