@@ -208,6 +208,26 @@ test "a very small target gives the same table as an ordinary one" with scenario
   })
 }
 
+test "a line of spaces and tabs is skipped" with scenarios {
+  (contents, option) = each(("0,1\n ", ""), (" \t\r\n5,7\r\n\t\r\n0,1\r\n  \r\n", "--header yes"))
+  with_tool(() => {
+    result = search_file(contents, option, "1,1")
+    expect result.exit_code == 0
+    expect result.stdout.cut_text("\n\n").0 == table_without_first_row
+  })
+}
+
+test "a line of spaces and tabs counts as a line, but not as an example" with scenarios {
+  (contents, message) = each(
+    (" \n0,1\n\t\n0,x\n", "line 4: column 2 isn't a finite number"),
+    ("0,1\n , \n", "line 2: column 1 isn't a finite number"),
+    (" \n\t\n", "there are no examples"),
+  )
+  with_tool(() => {
+    expect search_file(contents, shape: "1,1") == refusal("data.csv: {message}")
+  })
+}
+
 test "a first row of words is refused if it's said to be an example" with scenarios {
   with_tool(() => {
     expect search_file("NA,NA,NA\n0,0,1\n", "--header no")
