@@ -78,3 +78,44 @@ test "later rows are always examples" {
   expect parse("5,6,7\n0,1,2\n", 3, header).numbers.last_items(3) == [0.0, 1.0, 2.0]
   expect parse("5,6,7\nx,y,z\n0,0,1\n", 3, header) fails Problem.not_a_number(2, 1)
 }
+
+type Line = example(u8) | names | quote | blank(List<Bool>)
+
+// A blank line has a tab for each `true` and a space for each `false`, unless it's emptied.
+fn Line.written(self, is_emptied: Bool) -> Text {
+  match self {
+    :example(n) => " {n},\t1"
+    :names => "x,y"
+    :quote => `1,"2` + "\n\n\""  // This row takes three lines.
+    :blank(_) if is_emptied => ""
+    :blank(tabs) => tabs.map(is_tab => if is_tab { "\t" } else { " " }).join("")
+  }
+}
+
+// Returns the numbers, or the message.
+fn outcome(text: Str, header: Header?) -> Text {
+  examples = parse(text, 2, header) catch e { return "{e}" }
+  "{examples.numbers}"
+}
+
+test "a line of spaces and tabs gives just what an empty line does" (
+  lines: List<(Line, Bool)>,
+  last: Line,
+) {
+  start = each("", "\u{feff}")
+  header: Header? = each(none, some(:yes), some(:no))
+  [spaced, emptied] = [false, true].map(is_emptied => {
+    ended =
+      lines.map(((line, has_cr)) => line.written(is_emptied) + if has_cr { "\r\n" } else { "\n" })
+    "{start}{ended.join("")}{last.written(is_emptied)}"
+  }) else panic("there are two")
+
+  expect outcome(spaced, header) == outcome(emptied, header)
+}
+
+test "a line with anything but spaces and tabs is a row" {
+  line = each(`""`, `" "`, "\"\t\"", "\" \n \"", " x", "\u{b}", " \u{c}", "\u{a0}", " \u{feff}")
+  (before, number) = each(("", 1), ("\u{feff}", 1), ("\n \r\n", 3), ("\"x\n \n\",y\n\t\n1,2\n", 6))
+  expect parse("{before}{line}{each("", "\n", "\r\n3,4\n")}", 2) fails Problem.wrong_width(at, 1, 2)
+    and at == number
+}
