@@ -15,6 +15,7 @@ None.
 9. Each warmup's highest stable peak is exactly the lowest of those that my seeds give one at a time, and is `none` if any gives `none`. That's so for any number of jobs, and any order of the seeds.
 10. All of a cell's seeds train with the same rates.
 11. A search that would pass my memory limit by more than a tenth and a further 10 MB is refused first. One that needs under half of it runs.
+12. A line of only spaces and tabs gives exactly what an empty line in its place gives.
 
 ## Other rules
 - A divergence rules out the same peak with a shorter warmup, as well as higher peaks. So a peak that would finish with no warmup isn't reported if it diverges with a longer one.
@@ -33,7 +34,7 @@ None.
 - Exactly one of `--seed` and `--seeds` has to be given. With one distinct seed, no mark, log line or message names it.
 - Low peaks start first, and long warmups first among those, and a cell's runs start from its lowest seed up. So with one job, nothing is cut short or overruled, and the seed that's named is the lowest that diverges in its cell.
 - A cell that's ruled out during a step stays `cut-short`, even if that step ends its last run.
-- The dataset isn't scaled or shuffled. Blank lines aren't rows, so `--header` is about the first line that isn't blank.
+- The dataset isn't scaled or shuffled. Blank lines aren't rows, so `--header` is about the first line that isn't blank. They count in line numbers, and their bytes count in the text's memory. A line with a comma, quotes or any other kind of space isn't blank.
 - A first row must be valid CSV and UTF-8, even with `--header yes`. A stray quote, a space outside a cell's quotes or a Latin-1 name is refused with code 2.
 - Without `--header`, blanks, `inf` and `nan` don't count as a header's names. A first row of column numbers gets the message about `--header` even if it doesn't fit the shape.
 - A dataset is refused with code 102, before it's parsed, if its text, its numbers and a row of its cells wouldn't fit in memory together. That comes before any fault in it is reported. The text doesn't count against training.

@@ -48,7 +48,7 @@ The rate stays at the peak after the warmup, unless you give `--final-rate R`. T
 
 R is a rate of 0 or more, not a fraction of the peak, and it serves every cell and seed. Warmups of 0 and 1 start the line from the peak at step 1, and a warmup that fills the budget leaves no steps for it. The rate may never pass its peak, so an R above the lowest peak is refused, unless no run has a step after its warmup.
 
-- **The dataset** is a CSV file of numbers, with an optional header. Each row has an example's inputs and then its targets.
+- **The dataset** is a CSV file of numbers, with an optional header. Each row has an example's inputs and then its targets. A line that's empty, or has only spaces and tabs, is skipped.
 - **`--header yes`** skips the first row, whatever its cells hold. That row must still be valid CSV and UTF-8, with the right number of columns and an example after it. **`--header no`** makes it an example, which is checked like any other. Later rows are always examples.
 - **Without `--header`,** the first row is skipped if it has a name and no number. It's refused if it has three or more columns and reads exactly `0,1,2` and so on, apart from spaces and CSV quotes. That guess has a limit: any other header of numbers, such as `0,1` or `1,2,3`, is trained on, and a first example that holds only words, such as `NA,NA,NA`, is skipped.
 - **The network** is fully connected, with tanh in its hidden layers and a linear output. `--shape` gives the widths from inputs to outputs, and a seed picks the starting weights, which all of that seed's runs share.
@@ -65,7 +65,7 @@ The memory limit is the machine's or the container's, or `STET_MEMORY` if that's
 ## What's proved
 
 - **The grid.** A search uses the shape, steps, multiple and final rate that were read from the command line. It starts with each seed and each cell that was asked for, once.
-- **The header.** With `--header no`, there's an example for each row that the CSV reader returns, and with `--header yes` there's one fewer. That those are all of the file's rows, that it's the first that's skipped, and which numbers are read, is only tested.
+- **The header.** Of the rows that the CSV reader returns, none is passed over as blank unless it's one cell of spaces and tabs. With `--header no`, there's an example for each of the rest, and with `--header yes` there's one fewer. That those are all of the file's rows, that it's the first that's the header, and which numbers are read, is only tested.
 - **Training.** Each run starts from its own seed's weights, and its starting loss is measured on those. Training only starts if every seed's starting loss is finite. A step moves every weight and bias down the slope that was measured at the run's current weights, by the scheduled rate, and sets it to 0 just if that leaves it smaller than 1e-200. That rate depends on the cell, the step, the budget and the final rate, and not on the seed.
 - **Stable.** A cell becomes stable only if every seed's run took every step there, and after each one the loss was finite and within the multiple. It becomes diverged only if one of its own runs diverged. That run's seed and step are recorded, and never replaced.
 - **Ruled out.** A cell is inferred, cut short or overruled only if a recorded divergence has a peak no higher and a warmup no shorter. An inferred cell had begun none of its runs, an overruled one had finished them all, and one that's cut short was in between.
@@ -103,6 +103,7 @@ If any of these fails, the program panics and prints no table.
 - The loss and its gradient, against a plain version and numerical slopes.
 - A target column of zeros takes about as long as any other. Columns of zeros or of tiny numbers don't keep training on subnormal floats.
 - The first row: with `--header yes` what it holds doesn't change the result, with `--header no` it's read as a later row would be, and without the option it's guessed or refused as above. It's refused if it isn't CSV or UTF-8.
+- A line of spaces and tabs gives what an empty line gives, wherever it is, and any other line is a row.
 - Each option is refused if it's given twice, and exactly one of `--seed` and `--seeds` is needed.
 - A final rate is read as a peak is, and one that takes no cell past its peak is accepted.
 - Reading the options and the dataset, the default multiple of 10, and making the starting weights from the shape and seed.

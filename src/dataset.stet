@@ -37,18 +37,19 @@ Problem is Shown {
 pub fn parse(text: Str, width: Width, header: Header? = none) -> Dataset {
   // It reads to the end, where the last call finds no row. If the user has said whether there is a
   // header, every other row gives an example.
-  claim if succeeds { last csv.Reader.next returned false }
+  claim if succeeds { last next_row returned false }
   claim if succeeds and header is some(said) {
-    holds_rows(result.numbers, width, csv.Reader.next.calls.size - 1, said)
+    holds_rows(result.numbers, width, next_row.calls.size - 1, said)
   }
 
-  var reader = csv.reader(text, ','), numbers = List<F64>(), is_first_row = true
-  while next_row(edit reader) {
-    invariant is_first_row == (csv.Reader.next.calls.size == 0)
+  var reader = csv.reader(text, ','), lines = Lines { rest: text }
+  var numbers = List<F64>(), is_first_row = true
+  while next_row(edit reader, edit lines) {
+    invariant is_first_row == (next_row.calls.size == 0)
     invariant if is_first_row {
       numbers.size == 0
     } else if header is some(said) {
-      holds_rows(numbers, width, csv.Reader.next.calls.size, said)
+      holds_rows(numbers, width, next_row.calls.size, said)
     }
 
     if is_first_row and header is none and is_column_numbers(reader.row) {
@@ -73,8 +74,36 @@ spec fn holds_rows(numbers: [F64], width: Int, row_count: Int, header: Header) -
   numbers.size == width * if header is :yes { row_count - 1 } else { row_count }
 }
 
-fn next_row(edit reader: csv.Reader) -> Bool {
-  reader.next() catch e { fail Problem.not_csv(e) }
+// The reader skips empty lines, but gives a line of spaces and tabs as a row. Only the line itself
+// tells that from a row whose spaces are in quotes.
+fn next_row(edit reader: csv.Reader, edit lines: Lines) -> Bool {
+  // It passes over no row that has anything else in it, and only stops early for a row.
+  claim before csv.Reader.next(passed) { csv.Reader.next never called or is_spacing(passed.row) }
+  claim if succeeds { last csv.Reader.next returned found and found == result }
+
+  loop {
+    has_row = reader.next() catch e { fail Problem.not_csv(e) }
+    if not has_row { return false }
+    if not is_spacing(reader.row) or lines.has_quote_in(reader.line) { return true }
+  }
+}
+
+fn is_spacing(row: [Text]) -> Bool {
+  claim result == (row.size == 1 and every byte in row[0].bytes { byte == ' ' or byte == '\t' })
+
+  row.size == 1 and row[0].bytes.all(byte => byte is ' ' | '\t')
+}
+
+// A text from the start of one of its lines. It only moves forward.
+type Lines { rest: Str, number: Int = 1 }
+
+fn Lines.has_quote_in(edit self, number: Int) -> Bool {
+  while @number < number {
+    @rest = @rest.cut('\n').1 else panic("the reader found a row on this line")
+    @number += 1
+  }
+
+  @rest.cut('\n').0.has('"')
 }
 
 // Data tools head unnamed columns 0,1,2 and so on. With two columns, that's a likely example.

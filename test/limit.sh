@@ -86,6 +86,7 @@ head -1000000 large.csv | try_dataset 'long numbers' 2
 repeat '0,1,1\n' 2000000 | try_dataset 'short numbers' 2
 repeat '"0","1","1"\r\n' 1500000 | try_dataset 'quoted numbers' 2
 repeat '\n' 30000000 '0,1,1' | try_dataset 'empty lines' 2
+repeat ' \n' 12000000 '0,1,1' | try_dataset 'lines of one space' 2
 repeat '0.8414709848078965,' 1000000 '1\n' | try_dataset 'one wide row' 1000000
 repeat ' ' 40000000 '0,1,1\n' | try_dataset 'one long cell' 2
 { printf '"'; repeat 'a,""b""\n' 5000000 '",y,z\n0,1,1\n'; } | try_dataset 'a long header' 2
