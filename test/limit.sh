@@ -122,3 +122,15 @@ for megabytes in 40 65 120; do
     expect_dataset_refused
   }
 done
+
+expect_training_refused() {
+  [ $code -eq 102 ] && [ ! -s out ] && grep -q -e --jobs err || give_up 'expected a refusal'
+}
+
+printf '0,0,0\n0,1,1\n1,0,1\n1,1,0\n' > xor.csv
+
+what='1,000 narrow layers with 256 jobs'
+measure 20 xor.csv --shape "2$(repeat ,1 1000)" --seed 1 --steps 200 --warmups "$(seq -s, 0 63)" \
+  --peaks 1e-9,2e-9,3e-9,4e-9 --jobs 256
+expect_within_limit
+expect_training_refused
