@@ -134,3 +134,37 @@ measure 20 xor.csv --shape "2$(repeat ,1 1000)" --seed 1 --steps 200 --warmups "
   --peaks 1e-9,2e-9,3e-9,4e-9 --jobs 256
 expect_within_limit
 expect_training_refused
+
+# The hidden layers are $1, $2 times over, and there are $3 jobs, with two runs each of $4 steps. The
+# search has to keep to the lowest limit that it accepts. How much it uses depends on how the runs
+# overlap, so $5 gives the MB that it was measured to need when they all do.
+try_network() {
+  what="$3 jobs with $1, $2 times over,"
+  search="xor.csv --shape 2$(repeat ,$1 $2 ,1) --seed 1 --steps $4 --jobs $3 --warmups 0,1"
+  search="$search --peaks $(seq -f %ge-12 -s, $3)"
+  measure 16 $search
+  if [ $code -ne 0 ]; then
+    expect_training_refused
+    measure "$(sed 's/.* needs about \([0-9]*\) MB .*/\1/' err)" $search
+  fi
+
+  expect_within_limit
+  [ $code -eq 0 ] && [ $limit -le $((2 * $5)) ] || give_up "expected a table within twice $5 MB"
+}
+
+# A run can take its room in its layers, in its weights or in how the allocator rounds them up.
+try_network 1 10000 16 10 62
+try_network 3 5000 24 12 84
+try_network 23 200 32 40 112
+try_network 1,100 200 32 15 72
+try_network 130,191,136,107,13,40,50,3,79,108,178 3 16 8 150
+try_network 964 2 16 6 392
+
+# Each job has a thread, which takes room too, and more if the layers have many sizes.
+try_network 33 2 256 1000 31
+try_network 6,30,20,1,3,35,4,34,9,17 2 256 500 75
+
+what='one run with 256 jobs'
+measure 16 xor.csv --shape 2,600,600,1 $one_run --jobs 256
+expect_within_limit
+[ $code -eq 0 ] || give_up 'expected a table'
