@@ -99,7 +99,7 @@ If any of these fails, the program panics and prints no table.
 
 - A search returns the grid that it was given, with the same stable cells as training every run alone. Tests try generated grids and seeds, and many simulated orders of threads.
 - A seed's run goes the same way with other seeds as without, so the whole command's answers are the lowest of each seed's own.
-- Runs overlap, and one is stopped while it's under way. On real threads, there's one job for each core unless `--jobs` is given, and eight seeds of one cell go at once.
+- Runs overlap, and one is stopped while it's under way. On real threads, there's one job for each core unless `--jobs` is given or there are fewer runs, and eight seeds of one cell go at once.
 - The loss and its gradient, against a plain version and numerical slopes.
 - A target column of zeros takes about as long as any other. Columns of zeros or of tiny numbers don't keep training on subnormal floats.
 - The first row: with `--header yes` what it holds doesn't change the result, with `--header no` it's read as a later row would be, and without the option it's guessed or refused as above. It's refused if it isn't CSV or UTF-8.
@@ -108,7 +108,7 @@ If any of these fails, the program panics and prints no table.
 - A final rate is read as a peak is, and one that takes no cell past its peak is accepted.
 - Reading the options and the dataset, the default multiple of 10, and making the starting weights from the shape and seed.
 - A search that wouldn't fit in memory is refused, counting each seed's start, and one that has room isn't.
-- The memory that the built program really uses, against its limit, with datasets of many forms and a pipe.
+- The memory that the built program really uses, against its limit, with datasets of many forms, a pipe, and networks of many depths and widths with up to 256 jobs.
 - The message that names the lowest seed whose starting loss isn't finite.
 - The table's layout and legend, the step and the seed in `diverged@N(seed=S)`, and the log, where each divergence's lines stay together.
 - The built program on real threads, with 10,000 cells (with and without a final rate), with 200,000 examples and with 20,000 seeds.

@@ -83,9 +83,10 @@ fn main() -> u8 {
 
   seeds = given.all_seeds()
   grid = Board(given.warmups.items, given.peaks.items, seeds.numbers.size)
-  jobs = given.jobs else cores.count()
-  runs = min(jobs, grid.entries.size * grid.seed_count)
-  memory.check_room(shape, examples, grid.seed_count, runs, limit) catch e {
+
+  // A job that had no run to train would still take a thread's memory.
+  jobs = min(given.jobs else cores.count(), grid.entries.size * grid.seed_count)
+  memory.check_room(shape, examples, grid.seed_count, jobs, limit) catch e {
     counts: LogLine = if grid.seed_count == 1 { "--jobs" } else { "--seeds or --jobs" }
     return io.report(
       out_of_memory,

@@ -7,9 +7,16 @@ import ./seeds { SeedCount }
 
 const bytes_per_number = 8.0
 const bytes_per_megabyte = 1_048_576.0
-const bytes_per_page = 4096.0
-const bookkeeping_per_layer = 80.0   // This is in bytes, and was measured on narrow networks.
-const bookkeeping_per_column = 48.0  // This is in bytes too, and was measured on wide rows.
+
+// These were measured on the built program, and test/limit.sh checks them. They're in bytes, except
+// that a waste is a share of the list's size.
+const bookkeeping_per_column = 48.0
+const bookkeeping_per_list = 40.0
+const small_list_waste = 0.3
+const large_list_waste = 0.05
+const bytes_per_thread = 90_000.0
+const most_spare_per_thread = 100_000.0
+
 const csv_marks = ascii_set(",\"\r\n")
 
 type Work = reading | training(runs: Int)
@@ -85,28 +92,29 @@ pub fn check_room(shape: Shape, examples: Dataset, seed_count: SeedCount, runs: 
 
 // This counts in floats, since the total may not fit in an Int.
 fn bytes_needed(shape: Shape, examples: Dataset, seed_count: SeedCount, runs: Int) -> F64 {
-  var weights = 0.0, units = F64(shape.widths[0]), overhead = 0.0
+  // These are the bytes in one copy of the weights and biases, and in a number for each unit.
+  var weights = 0.0, units = list_bytes(F64(shape.widths[0]))
   for at in 1..shape.widths.size {
-    layer = (F64(shape.widths[at - 1]) + 1.0) * F64(shape.widths[at])  // The 1 is for the bias.
-    weights += layer
-    overhead += overhead_of(bytes_per_number * layer)
-    units += F64(shape.widths[at])
+    width = F64(shape.widths[at])
+    weights += list_bytes(F64(shape.widths[at - 1]) * width) + list_bytes(width)
+    units += list_bytes(width)
   }
 
-  // All runs share the examples, and the first seed's starting weights with their slopes.
-  for_all = F64(examples.numbers.size) + 2.0 * weights
+  // Each seed has its starting weights, with their slopes.
+  for_seed = 2.0 * weights
 
-  // A run has its weights, their last slopes and their next, and each unit's value and slope.
-  for_each = 3.0 * weights + 2.0 * units
+  // A run has its weights, their last slopes and their next, and each unit's value and slope. Its
+  // thread keeps spare room for each size of list that it uses.
+  in_lists = 3.0 * weights + 2.0 * units
+  for_run = in_lists + bytes_per_thread + min(in_lists, most_spare_per_thread)
 
-  // Each further seed has its own starting weights and slopes. With thousands of seeds and small
-  // layers, the overhead can be most of the total.
-  further_bytes = F64(seed_count - 1) * 2.0 * (bytes_per_number * weights + overhead)
-  bytes_per_number * (for_all + F64(runs) * for_each) + further_bytes
+  bytes_per_number * F64(examples.numbers.size) + F64(seed_count) * for_seed + F64(runs) * for_run
 }
 
-// What a layer takes beyond its numbers. The allocator rounds a list up by as much as a quarter,
-// but the system only gives memory to the pages that are used.
-fn overhead_of(layer_bytes: F64) -> F64 {
-  bookkeeping_per_layer + min(layer_bytes / 4.0, bytes_per_page)
+// What a list of this many numbers takes. The allocator rounds it up, and leaves gaps between the
+// smaller ones. In a narrow layer, the bookkeeping is most of it.
+fn list_bytes(numbers: F64) -> F64 {
+  bytes = bytes_per_number * numbers
+  waste = if bytes < 4.0 * bytes_per_megabyte { small_list_waste } else { large_list_waste }
+  bookkeeping_per_list + bytes * (1.0 + waste)
 }

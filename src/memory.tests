@@ -5,16 +5,16 @@ fn check_for(widths: [dataset.Width], runs: Int, limit: Int?, seed_count: SeedCo
   check_room(shape, dataset.parse("0,1,1\n1,1,0\n", 3), seed_count, runs, limit)
 }
 
-// There are 6 numbers in the examples, 13 weights and biases, and 6 units.
+// The examples take 48 bytes. With their lists, the 13 weights and biases take 295.2, and the 6
+// units take 182.4. So a start takes 590.4, and a run takes 1,250.4 twice over and its thread.
 test "a search fits if the limit covers what's shared, and each of its runs" {
-  (runs, bytes) = each((1, 664), (4, 1888))
+  (runs, bytes) = each((1, 93_140), (4, 370_642))
   check_for([2, 3, 1], runs, bytes)
   expect check_for([2, 3, 1], runs, bytes - 1) fails Shortage { .. }
 }
 
-// A start has 208 bytes of numbers, 320 of bookkeeping and 52 for rounding.
 test "each further seed needs room for its start, but not for the examples" {
-  (seed_count, runs, bytes) = each((2, 1, 664 + 580), (11, 4, 1888 + 5800))
+  (seed_count, runs, bytes) = each((2, 1, 93_140 + 590), (11, 4, 370_642 + 5904))
   check_for([2, 3, 1], runs, bytes, seed_count)
   expect check_for([2, 3, 1], runs, bytes - 1, seed_count) fails Shortage { .. }
 }

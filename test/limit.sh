@@ -165,6 +165,6 @@ try_network 33 2 256 1000 31
 try_network 6,30,20,1,3,35,4,34,9,17 2 256 500 75
 
 what='one run with 256 jobs'
-measure 16 xor.csv --shape 2,600,600,1 $one_run --jobs 256
+measure 20 xor.csv --shape 2,600,600,1 $one_run --jobs 256
 expect_within_limit
 [ $code -eq 0 ] || give_up 'expected a table'

@@ -49,9 +49,9 @@ expect_code_for_seeds() {
 # These weights take 7.7 MB. Each seed keeps two such lists, and each run under way has three. One
 # cell has a run for each seed, and no more.
 expect_code_for_seeds 102 140 2,1000,1000,1 1 8
-expect_code_for_seeds 0 150 2,1000,1000,1 1 8
+expect_code_for_seeds 0 160 2,1000,1000,1 1 8
 expect_code_for_seeds 102 300 2,1000,1000,1 8 8
-expect_code_for_seeds 0 310 2,1000,1000,1 256 8
+expect_code_for_seeds 0 330 2,1000,1000,1 256 8
 
 # Here the numbers take only 15 MB, but the search was measured at 90 MB.
 narrow=2,$(yes 1 | head -1000 | paste -sd, -)
