@@ -37,5 +37,5 @@ None.
 - The dataset isn't scaled or shuffled. Blank lines aren't rows, so `--header` is about the first line that isn't blank. They count in line numbers, and their bytes count in the text's memory. A line with a comma, quotes or any other kind of space isn't blank.
 - A first row must be valid CSV and UTF-8, even with `--header yes`. A stray quote, a space outside a cell's quotes or a Latin-1 name is refused with code 2.
 - Without `--header`, blanks, `inf` and `nan` don't count as a header's names. A first row of column numbers gets the message about `--header` even if it doesn't fit the shape.
-- A dataset is refused with code 102, before it's parsed, if its text, its numbers and a row of its cells wouldn't fit in memory together. That comes before any fault in it is reported. The text doesn't count against training.
+- A dataset is refused with code 102, before it's parsed, if its text, its numbers and a row of its cells wouldn't fit in memory together. That comes before any fault in it is reported. The text doesn't count against training. The message also blames the dataset if no shape, seeds or jobs would leave room to train on it.
 - Nothing but memory limits the shape or the number of seeds. A search is refused before it starts, with code 102, if one copy of the examples, each seed's starting network and the runs that can go at once would need more than the machine or container has, or than `STET_MEMORY` if that's lower. Those runs count as if they all overlapped, even if they're too short to. Swap, the grid itself and what other programs use aren't counted. The code is 2 if the weights can't even be counted.

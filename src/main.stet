@@ -87,6 +87,10 @@ fn main() -> u8 {
   // A job that had no run to train would still take a thread's memory.
   jobs = min(given.jobs else cores.count(), grid.entries.size * grid.seed_count)
   memory.check_room(shape, examples, grid.seed_count, jobs, limit) catch e {
+    if e.is_from_dataset() {
+      return io.report(out_of_memory, "warmup-finder: {given.dataset.text()}: {e}")
+    }
+
     counts: LogLine = if grid.seed_count == 1 { "--jobs" } else { "--seeds or --jobs" }
     return io.report(
       out_of_memory,

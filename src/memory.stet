@@ -1,7 +1,7 @@
 // Works out whether a search fits in memory. The system may grant more memory than it has, and then
 // kill the program without a message, so this is asked before the dataset is parsed, and again
 // before any network is made.
-import ./dataset { Dataset }
+import ./dataset { Dataset, Width }
 import ./network { Shape }
 import ./seeds { SeedCount }
 
@@ -19,7 +19,8 @@ const most_spare_per_thread = 100_000.0
 
 const csv_marks = ascii_set(",\"\r\n")
 
-type Work = reading | training(runs: Int)
+// `least_training` is one run of the smallest network that the dataset's columns allow.
+type Work = reading | least_training | training(runs: Int)
 
 pub type Shortage { needed_bytes: F64, limit_bytes: F64, work: Work }
 
@@ -29,12 +30,16 @@ Shortage is Shown {
     limit = (@limit_bytes / bytes_per_megabyte).floor()
     work: LogLine = match @work {
       :reading => "reading the dataset"
+      :least_training => "even the smallest search of this dataset"
       :training(runs) => "training {runs} at a time"
     }
 
     "{work} needs about {needed} MB of memory, but the limit is {limit} MB"
   }
 }
+
+// Whether a smaller shape, or fewer seeds or jobs, would be of no help.
+pub fn Shortage.is_from_dataset(self) -> Bool { @work is not :training(_) }
 
 // Fails if a dataset's text, and what it's parsed into, would need more than `limit` bytes.
 pub fn check_room_to_parse(text: Str, limit: Int?) {
@@ -84,19 +89,28 @@ fn Extent.add_cell(edit self, size: Int, column: Int, ends_row: Bool) {
 // Fails if the seeds, with `runs` runs at once, would need more than `limit` bytes.
 pub fn check_room(shape: Shape, examples: Dataset, seed_count: SeedCount, runs: Int, limit: Int?) {
   limit_bytes = F64(limit else return)
-  needed_bytes = bytes_needed(shape, examples, seed_count, runs)
-  if needed_bytes > limit_bytes {
-    fail Shortage { needed_bytes, limit_bytes, work: :training(runs) }
+  needed_bytes = bytes_needed(shape.widths, examples, seed_count, runs)
+  if needed_bytes <= limit_bytes { return }
+
+  (inputs, outputs) = (shape.widths[0], shape.widths[shape.widths.size - 1])
+  least_bytes = min(
+    bytes_needed([inputs, outputs], examples, 1, 1),
+    bytes_needed([inputs, 1, outputs], examples, 1, 1),
+  )
+  if least_bytes > limit_bytes {
+    fail Shortage { needed_bytes: least_bytes, limit_bytes, work: :least_training }
   }
+
+  fail Shortage { needed_bytes, limit_bytes, work: :training(runs) }
 }
 
 // This counts in floats, since the total may not fit in an Int.
-fn bytes_needed(shape: Shape, examples: Dataset, seed_count: SeedCount, runs: Int) -> F64 {
+fn bytes_needed(widths: [Width], examples: Dataset, seed_count: SeedCount, runs: Int) -> F64 {
   // These are the bytes in one copy of the weights and biases, and in a number for each unit.
-  var weights = 0.0, units = list_bytes(F64(shape.widths[0]))
-  for at in 1..shape.widths.size {
-    width = F64(shape.widths[at])
-    weights += list_bytes(F64(shape.widths[at - 1]) * width) + list_bytes(width)
+  var weights = 0.0, units = list_bytes(F64(widths[0]))
+  for at in 1..widths.size {
+    width = F64(widths[at])
+    weights += list_bytes(F64(widths[at - 1]) * width) + list_bytes(width)
     units += list_bytes(width)
   }
 

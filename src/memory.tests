@@ -19,6 +19,13 @@ test "each further seed needs room for its start, but not for the examples" {
   expect check_for([2, 3, 1], runs, bytes - 1, seed_count) fails Shortage { .. }
 }
 
+// The smallest search of these examples has a shape of 2,1, and takes 91,382.4 bytes.
+test "the dataset is blamed just if no shape, seeds or jobs would fit" {
+  (limit, expected) = each((91_382, true), (91_383, false))
+  expect check_for([2, 3, 1], each(1, 4), limit, each(1, 2)) fails Shortage { work, .. }
+    and (work is :least_training) == expected
+}
+
 test "a need that's beyond any Int is refused, unless there's no limit" {
   expect check_for([2, 1 << 55, 1], 256, Int.max_value()) fails Shortage { .. }
   check_for([2, 1 << 55, 1], 256, none)

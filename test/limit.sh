@@ -100,6 +100,13 @@ repeat '"\n",' 2000000 | try_dataset 'too many columns, on many lines' 2
 { printf '"'; head -700000 large.csv; } | try_dataset 'a stray quote' 2
 head -700000 large.csv | tr '\n' '\r' | try_dataset 'lines that end in CR' 2
 
+# There's room to read this, but no shape or jobs would leave room to train on it.
+what='a million targets'
+repeat '0,' 1000000 '1\n' > data.csv
+measure 80 data.csv --shape 1,1,1000000 $one_run
+expect_within_limit
+expect_dataset_refused
+
 # The text's room is free again for training. Together they'd need 230 MB.
 what='a large dataset and a large network'
 { repeat '\n' 80000000; echo 0,1,1; } > data.csv
