@@ -43,3 +43,9 @@ warmup  highest stable  peak 0.3  peak 8
 END
 head -3 out | diff expected -
 expect_about_as_fast 'a lone target of zeros' $time $usual
+
+# Both grids have a million cells, which the first run's divergence rules out.
+search='one.csv --shape 12,1 --seed 1 --steps 20000 --jobs 1'
+usual=$(seconds $search --warmups "$(seq -s, 0 49)" --peaks "$(seq -s, 100 20100)")
+time=$(seconds $search --warmups "$(seq -s, 0 20000)" --peaks "$(seq -s, 100 149)")
+expect_about_as_fast '20,001 warmups' $time $usual
