@@ -1,3 +1,4 @@
+import runtime
 import ./training { Divergence }
 
 test "the table has each warmup's highest stable peak, and marks every cell" {
@@ -38,4 +39,30 @@ test "with several seeds, a divergence names its seed" {
     overruled           every seed ran every step, but a divergence then ruled it out
 
     """
+}
+
+fn work_so_far() -> Int {
+  runtime.read(:test_steps) else panic("a test's steps are counted")
+}
+
+// Lays out 2,000 cells. The one at `diverging` rules out others, and all the rest are stable.
+fn work_to_render(warmup_count: Int, diverging: Int) -> Int {
+  peaks: List<Peak> = List.filled_by(2000 / warmup_count, at => F64(at + 1))
+  var grid = Board(List.filled_by(warmup_count, at => at), peaks)
+  while grid.start_next() is some((id, _, seed)) {
+    if id == diverging {
+      _ = grid.record_divergence(id, Divergence { seed: 0, step: 1, loss: 99.0 })
+    } else {
+      grid.finish(id, seed)
+    }
+  }
+
+  before = work_so_far()
+  _ = render(grid)
+  work_so_far() - before
+}
+
+test "a table takes about as much work as a square one with as many cells" {
+  diverging = each(0, 999, 1999)
+  expect work_to_render(each(1, 4, 500, 2000), diverging) <= 3 * work_to_render(40, diverging)
 }
