@@ -110,5 +110,6 @@ If any of these fails, the program panics and prints no table.
 - A search that wouldn't fit in memory is refused, counting each seed's start, and one that has room isn't.
 - The memory that the built program really uses, against its limit, with datasets of many forms, a pipe, and networks of many depths and widths with up to 256 jobs.
 - The message that names the lowest seed whose starting loss isn't finite.
+- A table takes about as long with many warmups as with many peaks, up to a million cells.
 - The table's layout and legend, the step and the seed in `diverged@N(seed=S)`, and the log, where each divergence's lines stay together.
 - The built program on real threads, with 10,000 cells (with and without a final rate), with 200,000 examples and with 20,000 seeds.

@@ -358,8 +358,16 @@ pub fn Board.highest_stable_peak(self, warmup: Warmup) -> Peak? {
     }
   }
 
-  // Peaks rise along the board, so the last is the highest.
-  @entries.last_where(entry => entry.status is :finished and entry.cell.warmup == warmup)?.cell.peak
+  // Peaks rise along the board, so this goes down them from the highest, and looks at one cell of
+  // each.
+  var end = @entries.size
+  while end > 0 {
+    peak = @entries[end - 1].cell.peak
+    if @status_of(Cell { warmup, peak }) is some(:finished) { return peak }
+    end = @entries.partition_point(entry => entry.cell.peak < peak)
+  }
+
+  none
 }
 
 // Two searches of one grid find the same stable cells, whichever runs ended first. That only needs
