@@ -77,8 +77,12 @@ spec fn holds_rows(numbers: [F64], width: Int, row_count: Int, header: Header) -
 // The reader skips empty lines, but gives a line of spaces and tabs as a row. Only the line itself
 // tells that from a row whose spaces are in quotes.
 fn next_row(edit reader: csv.Reader, edit lines: Lines) -> Bool {
-  // It passes over no row that has anything else in it, and only stops early for a row.
-  claim before csv.Reader.next(passed) { csv.Reader.next never called or is_spacing(passed.row) }
+  // It only passes over rows of spaces and tabs, and only returns false at the end.
+  claim before csv.Reader.next(passed) {
+    csv.Reader.next never called
+      or (passed.row.size == 1 and every byte in passed.row[0].bytes { byte is ' ' | '\t' })
+  }
+
   claim if succeeds { last csv.Reader.next returned found and found == result }
 
   loop {
@@ -89,8 +93,6 @@ fn next_row(edit reader: csv.Reader, edit lines: Lines) -> Bool {
 }
 
 fn is_spacing(row: [Text]) -> Bool {
-  claim result == (row.size == 1 and every byte in row[0].bytes { byte == ' ' or byte == '\t' })
-
   row.size == 1 and row[0].bytes.all(byte => byte is ' ' | '\t')
 }
 
