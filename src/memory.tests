@@ -1,8 +1,8 @@
 import csv
+import ./samples { shape_of }
 
 fn check_for(widths: [dataset.Width], runs: Int, limit: Int?, seed_count: SeedCount = 1) {
-  shape = Shape.of(widths) else panic("that's a shape")
-  check_room(shape, dataset.parse("0,1,1\n1,1,0\n", 3), seed_count, runs, limit)
+  check_room(shape_of(widths), dataset.parse("0,1,1\n1,1,0\n", 3), seed_count, runs, limit)
 }
 
 // The examples take 48 bytes. With their lists, the 13 weights and biases take 295.2, and the 6

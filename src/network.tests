@@ -1,7 +1,7 @@
+import ./samples { shape_of }
+
 type SmallWidth = Int where 1 <= it <= 4
 type SmallWidths = List<SmallWidth> where 2 <= it.size <= 4
-
-fn shape_of(widths: [Width]) -> Shape { Shape.of(widths) else panic("that's a shape") }
 
 fn random_examples(width: Width, seed: Int) -> Dataset {
   var rng = random.new(seed), text = ""

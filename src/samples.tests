@@ -4,6 +4,8 @@ import ./schedule { Cell, Rate, Step }
 import ./seeds { SeedId, Seeds }
 import ./training { Growth, Outcome, Run, Setup }
 
+pub fn shape_of(widths: [dataset.Width]) -> Shape { Shape.of(widths) else panic("that's a shape") }
+
 pub fn setup_for(
   csv: Str,
   widths: [dataset.Width],
@@ -12,7 +14,7 @@ pub fn setup_for(
   max_growth: Growth,
   final_rate: Rate? = none,
 ) -> Setup {
-  shape = Shape.of(widths) else panic("that's a shape")
+  shape = shape_of(widths)
   examples = dataset.parse(csv, shape.example_width())
   seeds = Seeds.of(numbers) else panic("there's a seed")
   Setup(examples, shape, seeds, steps, max_growth, final_rate)
@@ -20,8 +22,13 @@ pub fn setup_for(
 
 // With an input of 0, only the bias learns, whatever the seed. The loss starts at 1, and a step
 // multiplies it by (1 - 2 * rate)^2, so it grows at any rate above 1.
-pub fn parabola(steps: Step, max_growth: Growth = 10.0, final_rate: Rate? = none) -> Setup {
-  setup_for("0,1", [1, 1], [0], steps, max_growth, final_rate) catch _ { panic("the loss is 1") }
+pub fn parabola(
+  steps: Step,
+  max_growth: Growth = 10.0,
+  final_rate: Rate? = none,
+  seeds: [Int] = [0],
+) -> Setup {
+  setup_for("0,1", [1, 1], seeds, steps, max_growth, final_rate) catch _ { panic("the loss is 1") }
 }
 
 pub const exclusive_or = "a,b,a xor b\n0,0,0\n0,1,1\n1,0,1\n1,1,0\n"

@@ -242,7 +242,7 @@ test "no seed runs after another's divergence dominates its cell" with Cells = x
 
 test "a cell's seeds run at once, and its first divergence stops the others"
     with Cells = Board([0], [1.5], 3) {
-  setup = setup_for("0,1", [1, 1], [4, 5, 6], 4, 10.0)
+  setup = parabola(4, seeds: [4, 5, 6])
   runs = List.filled_by(3, _ => Cells.start_next() else panic("there are three runs"))
   (id, cell, _) = runs[0]
   for at in [1, 0, 2] { train(setup, id, cell, runs[at].2) }

@@ -50,7 +50,7 @@ test "a slope that has overflowed diverges at any rate, even 0" {
 
 // The seed makes no difference on the parabola, so only other rates could change a seed's loss.
 test "all of a cell's seeds train with the same rates" (seeds: [i16; 3]) {
-  setup = setup_for("0,1", [1, 1], seeds.map(seed => Int(seed)), 6, 10.0, 0.5)
+  setup = parabola(6, final_rate: 0.5, seeds: seeds.map(seed => Int(seed)))
   for seed in 0..setup.starts.size {
     var run = Run(setup, Cell { warmup: 2, peak: 1.5 }, seed)
     var losses = List<F64>()
