@@ -21,9 +21,12 @@ fn with_tool(scene: fn()) {
   )
 }
 
+// Returns what was printed before the legend.
+fn table_in(output: Str) -> Str { output.cut_text("\n\n").0 }
+
 // Returns the "highest stable" column.
 fn answers(output: Str) -> List<Text> {
-  output.cut_text("\n\n").0
+  table_in(output)
     .lines()[1..]
     .map(line => copy (line.words().get(1) else panic("a row has an answer")))
 }
@@ -174,13 +177,15 @@ test "a header of column numbers is refused, and not trained on" with scenarios 
   })
 }
 
-const table_without_first_row = """
+// What `search_file` gives for one example whose inputs are 0.
+const one_example_table = """
   warmup  highest stable  peak 0.5  peak 0.9  peak 2
   0       0.9             stable    stable    diverged@2
   8       2               stable    stable    stable
   """
 
-const table_with_first_row = """
+// What `search_file` gives for the examples 0,1,2 and 0,0,1.
+const two_examples_table = """
   warmup  highest stable  peak 0.5  peak 0.9    peak 2
   0       0.5             stable    diverged@4  inferred
   8       0.9             stable    stable      diverged@7
@@ -188,23 +193,22 @@ const table_with_first_row = """
 
 test "a first row of numbers is trained on, unless it's said to be a header" with scenarios {
   (contents, option, shape, expected) = each(
-    ("0,1,2\n0,0,1\n", "--header yes", "2,1", table_without_first_row),
-    ("0,1,target\n0,0,1\n", "--header yes", "2,1", table_without_first_row),
-    ("0,1,2\n0,0,1\n", "--header no", "2,1", table_with_first_row),
-    ("0.0,1.0,2.0\n0,0,1\n", "", "2,1", table_with_first_row),
-    ("0,1\n", "", "1,1", table_without_first_row),
+    ("0,1,2\n0,0,1\n", "--header yes", "2,1", one_example_table),
+    ("0,1,target\n0,0,1\n", "--header yes", "2,1", one_example_table),
+    ("0,1,2\n0,0,1\n", "--header no", "2,1", two_examples_table),
+    ("0.0,1.0,2.0\n0,0,1\n", "", "2,1", two_examples_table),
+    ("0,1\n", "", "1,1", one_example_table),
   )
   with_tool(() => {
     result = search_file(contents, option, shape)
     expect result.exit_code == 0
-    expect result.stdout.cut_text("\n\n").0 == expected
+    expect table_in(result.stdout) == expected
   })
 }
 
 test "a very small target gives the same table as an ordinary one" with scenarios {
   with_tool(() => {
-    expect search_file("0,1e-150\n", shape: "1,1").stdout.cut_text("\n\n").0
-      == table_without_first_row
+    expect table_in(search_file("0,1e-150\n", shape: "1,1").stdout) == one_example_table
   })
 }
 
@@ -213,7 +217,7 @@ test "a line of spaces and tabs is skipped" with scenarios {
   with_tool(() => {
     result = search_file(contents, option, "1,1")
     expect result.exit_code == 0
-    expect result.stdout.cut_text("\n\n").0 == table_without_first_row
+    expect table_in(result.stdout) == one_example_table
   })
 }
 
@@ -281,7 +285,8 @@ test "without --header, a first row of numbers is an example unless it numbers 3
   })
 }
 
-const other_options: List<(Text, Text, Text)> = [
+// Each has two valid values. `--seed` and `--seeds` are left out, since only one may be given.
+const options_except_seeds: List<(Text, Text, Text)> = [
   ("--header", "no", "yes"),
   ("--shape", "2,1", "2,3,1"),
   ("--steps", "10", "20"),
@@ -294,7 +299,7 @@ const other_options: List<(Text, Text, Text)> = [
 
 test "an option that's given twice is refused, however it's written" with scenarios {
   seed_option: (Text, Text, Text) = each(("--seed", "1", "2"), ("--seeds", "1,2", "3"))
-  every_option = other_options + [seed_option]
+  every_option = options_except_seeds + [seed_option]
   (name, value, other_value) = each(every_option)
   again = "{name}{each(" ", "=")}{each(value, other_value)}"
   once = every_option.map(option => "{option.0} {option.1}").join(" ")
@@ -377,7 +382,7 @@ test "a peak is only stable if it is for every seed" with scenarios {
   with_tool(() => {
     result = run_command("{command} --jobs 1")
     expect result.exit_code == 0
-    expect result.stdout.cut_text("\n\n").0 == expected
+    expect table_in(result.stdout) == expected
   })
 }
 
@@ -484,7 +489,7 @@ test "with --final-rate, each run winds down after its warmup" with scenarios {
   with_tool(() => {
     result = run_command("{one_job_on_parabola} {arguments}")
     expect result.exit_code == 0
-    expect result.stdout.cut_text("\n\n").0 == expected
+    expect table_in(result.stdout) == expected
     expect result.stderr.contains(logged)
   })
 }
@@ -495,7 +500,7 @@ test "one final rate serves every seed" with scenarios {
       "{small_xor} --seeds 2,4,6 --warmups 0,3,6 --peaks 0.5,0.7,1,1.5 --final-rate 0.05 --jobs 1"
     )
     expect result.exit_code == 0
-    expect result.stdout.cut_text("\n\n").0 == """
+    expect table_in(result.stdout) == """
       warmup  highest stable  peak 0.5  peak 0.7  peak 1              peak 1.5
       0       0.7             stable    stable    diverged@2(seed=6)  inferred
       3       1               stable    stable    stable              inferred
