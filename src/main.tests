@@ -1,9 +1,9 @@
 // These tests run the real main on a simulated machine.
 import server/scenarios { CommandResult, run_command }
-import ./samples { Spelling, exclusive_or, setup_for, train_alone }
+import ./samples { exclusive_or, setup_for, train_alone }
 import ./schedule { Cell }
 
-fn with_tool(scene: fn()) {
+pub fn with_tool(scene: fn()) {
   scenarios.run(
     main,
     autostart: false,
@@ -22,7 +22,7 @@ fn with_tool(scene: fn()) {
 }
 
 // Returns what was printed before the legend.
-fn table_in(output: Str) -> Str { output.cut_text("\n\n").0 }
+pub fn table_in(output: Str) -> Str { output.cut_text("\n\n").0 }
 
 // Returns the "highest stable" column.
 fn answers(output: Str) -> List<Text> {
@@ -30,6 +30,24 @@ fn answers(output: Str) -> List<Text> {
     .lines()[1..]
     .map(line => copy (line.words().get(1) else panic("a row has an answer")))
 }
+
+pub fn refusal(message: Str) -> CommandResult {
+  CommandResult { exit_code: 2, stderr: "warmup-finder: {message}\n" }
+}
+
+pub fn search_file(contents: Str, options: Str = "", shape: Str = "2,1") -> CommandResult {
+  scenarios.write_file("data.csv", contents)
+  run_command(
+    "data.csv --shape {shape} --seed 1 --steps 10 --warmups 0,8 --peaks 0.5,0.9,2 --jobs 1 {options}"
+  )
+}
+
+// What `search_file` gives for one example whose inputs are 0.
+pub const one_example_table = """
+  warmup  highest stable  peak 0.5  peak 0.9  peak 2
+  0       0.9             stable    stable    diverged@2
+  8       2               stable    stable    stable
+  """
 
 test "it prints the table, and logs the divergences" with scenarios {
   with_tool(() => {
@@ -111,25 +129,6 @@ test "the answers don't depend on which run ends first" with scenarios {
   })
 }
 
-fn refusal(message: Str) -> CommandResult {
-  CommandResult { exit_code: 2, stderr: "warmup-finder: {message}\n" }
-}
-
-test "a dataset that can't be trained on is refused" with scenarios {
-  (file, message) = each(
-    ("missing.csv", `"missing.csv": no such file or folder`),
-    ("xor.csv", "xor.csv: line 1: the shape needs 2 columns, but there are 3"),
-    ("quote.csv", "quote.csv: line 1: a quote isn't closed"),
-    ("empty.csv", "empty.csv: there are no examples"),
-    ("typo.csv", "typo.csv: line 2: column 2 isn't a finite number"),
-    ("huge.csv", "the loss isn't finite even before training, so scale the dataset down"),
-  )
-  with_tool(() => {
-    expect run_command("{file} --shape 1,1 --seed 1 --steps 4 --warmups 0 --peaks 1")
-      == refusal(message)
-  })
-}
-
 test "an option that's out of range is refused" with scenarios {
   (arguments, message) = each(
     (
@@ -158,130 +157,6 @@ test "an option that's out of range is refused" with scenarios {
   with_tool(() => {
     expect run_command("parabola.csv --seed 1 --steps 4 {arguments}")
       == refusal("{message} (see --help)")
-  })
-}
-
-fn search_file(contents: Str, options: Str = "", shape: Str = "2,1") -> CommandResult {
-  scenarios.write_file("data.csv", contents)
-  run_command(
-    "data.csv --shape {shape} --seed 1 --steps 10 --warmups 0,8 --peaks 0.5,0.9,2 --jobs 1 {options}"
-  )
-}
-
-const ambiguous_first_row =
-  "data.csv: line 1: these may be column numbers, so give --header yes or --header no"
-
-test "a header of column numbers is refused, and not trained on" with scenarios {
-  with_tool(() => {
-    expect search_file("0,1,2\n0,0,1\n") == refusal(ambiguous_first_row)
-  })
-}
-
-// What `search_file` gives for one example whose inputs are 0.
-const one_example_table = """
-  warmup  highest stable  peak 0.5  peak 0.9  peak 2
-  0       0.9             stable    stable    diverged@2
-  8       2               stable    stable    stable
-  """
-
-// What `search_file` gives for the examples 0,1,2 and 0,0,1.
-const two_examples_table = """
-  warmup  highest stable  peak 0.5  peak 0.9    peak 2
-  0       0.5             stable    diverged@4  inferred
-  8       0.9             stable    stable      diverged@7
-  """
-
-test "a first row of numbers is trained on, unless it's said to be a header" with scenarios {
-  (contents, option, shape, expected) = each(
-    ("0,1,2\n0,0,1\n", "--header yes", "2,1", one_example_table),
-    ("0,1,target\n0,0,1\n", "--header yes", "2,1", one_example_table),
-    ("0,1,2\n0,0,1\n", "--header no", "2,1", two_examples_table),
-    ("0.0,1.0,2.0\n0,0,1\n", "", "2,1", two_examples_table),
-    ("0,1\n", "", "1,1", one_example_table),
-  )
-  with_tool(() => {
-    result = search_file(contents, option, shape)
-    expect result.exit_code == 0
-    expect table_in(result.stdout) == expected
-  })
-}
-
-test "a very small target gives the same table as an ordinary one" with scenarios {
-  with_tool(() => {
-    expect table_in(search_file("0,1e-150\n", shape: "1,1").stdout) == one_example_table
-  })
-}
-
-test "a line of spaces and tabs is skipped" with scenarios {
-  (contents, option) = each(("0,1\n ", ""), (" \t\r\n5,7\r\n\t\r\n0,1\r\n  \r\n", "--header yes"))
-  with_tool(() => {
-    result = search_file(contents, option, "1,1")
-    expect result.exit_code == 0
-    expect table_in(result.stdout) == one_example_table
-  })
-}
-
-test "a line of spaces and tabs counts as a line, but not as an example" with scenarios {
-  (contents, message) = each(
-    (" \n0,1\n\t\n0,x\n", "line 4: column 2 isn't a finite number"),
-    ("0,1\n , \n", "line 2: column 1 isn't a finite number"),
-    (" \n\t\n", "there are no examples"),
-  )
-  with_tool(() => {
-    expect search_file(contents, shape: "1,1") == refusal("data.csv: {message}")
-  })
-}
-
-test "a first row of words is refused if it's said to be an example" with scenarios {
-  with_tool(() => {
-    expect search_file("NA,NA,NA\n0,0,1\n", "--header no")
-      == refusal("data.csv: line 1: column 1 isn't a finite number")
-  })
-}
-
-test "a first row has to be CSV and UTF-8, even if it's said to be a header" with scenarios {
-  latin_1_name: List<u8> = [0xb5]
-  row = each(concat([`x,y"y,z`]), concat([`"0", "1", "2"`]), concat(["x,y,", latin_1_name]))
-  with_tool(() => {
-    scenarios.write_file("data.csv", concat([row, "\n0,0,1\n"]))
-    result =
-      run_command("data.csv --header yes --shape 2,1 --seed 1 --steps 1 --warmups 0 --peaks 1")
-    expect result.exit_code == 2 and result.stdout == ""
-    expect result.stderr.contains(if row.is_ascii() { "quote" } else { "UTF-8" })
-  })
-}
-
-// The log has the loss at each divergence, so a whole result shows which examples were trained on.
-test "--header decides whether the first row counts, whatever it holds" (cells: [Spelling; 3])
-    with scenarios {
-  row = each(cells.map(cell => cell.written()).join(","), "0,1,2")
-  with_tool(() => {
-    expect search_file("{row}\n0,0,1\n", "--header yes") == search_file("x,y,z\n0,0,1\n")
-
-    // The blank line puts the row on line 2 in both files, in case a message names it.
-    expect search_file("\n{row}\n0,0,1\n", "--header no") == search_file("x,y,z\n{row}\n0,0,1\n")
-  })
-}
-
-test "without --header, a first row of numbers is an example unless it numbers 3 columns or more"
-    with scenarios {
-  width = each(2, 3, 4, 12)
-  (before, after) = each(("", ""), (" ", "  "), (`"`, `"`), (`" `, ` "`))
-  var cells = List.filled_by(width, column => "{column}")
-  at = each(0, 1, width - 1)
-  cells[at] = each("{at}", "{at}.0", "+{at}", "0{at}", "{at + 1}")
-  row = cells.map(cell => "{before}{cell}{after}").join(",")
-  contents = "{row}\n{"0,".repeat(width - 1)}1\n"
-  shape = "{width - 1},1"
-
-  with_tool(() => {
-    result = search_file(contents, shape: shape)
-    if width > 2 and cells[at] == "{at}" {
-      expect result == refusal(ambiguous_first_row)
-    } else {
-      expect result.exit_code == 0
-      expect result == search_file("{"x,".repeat(width - 1)}y\n{contents}", shape: shape)
-    }
   })
 }
 
