@@ -86,6 +86,20 @@ test "it prints the table, and logs the divergences" with scenarios {
   })
 }
 
+test "a divergence rules out the same peak with a shorter warmup" with scenarios {
+  lists = "--warmups 10,0,10 --peaks 0.8,0.5,0.7,0.6,0.50"
+  with_tool(() => {
+    result =
+      run_command("xor.csv --shape 2,3,1 --seed 10 --steps 30 {lists} --max-growth 2 --jobs 1")
+    expect result.exit_code == 0 and result.stderr.contains("ruled out")
+    expect table_in(result.stdout) == """
+      warmup  highest stable  peak 0.5  peak 0.6  peak 0.7     peak 0.8
+      0       0.6             stable    stable    inferred     inferred
+      10      0.6             stable    stable    diverged@30  inferred
+      """
+  })
+}
+
 // One step at these peaks multiplies the loss by 9.9999996 and by 10.0000009.
 test "a run diverges above ten times its starting loss, unless another multiple is given"
     with scenarios {

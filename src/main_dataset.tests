@@ -17,6 +17,21 @@ test "a dataset that can't be trained on is refused" with scenarios {
   })
 }
 
+test "a spreadsheet's export with two targets is trained on" with scenarios {
+  with_tool(() => {
+    scenarios.write_file("data.csv", "\u{feff}\"x, in m\",a,b\r\n0,\"1\",-1\r\n")
+    result =
+      run_command("data.csv --shape 1,2 --seed 1 --steps 4 --warmups 0,2,4 --peaks 1,3,6 --jobs 1")
+    expect result.exit_code == 0 and result.stderr.contains("loss=12.25")
+    expect table_in(result.stdout) == """
+      warmup  highest stable  peak 1  peak 3      peak 6
+      0       1               stable  inferred    inferred
+      2       1               stable  diverged@4  inferred
+      4       3               stable  stable      diverged@3
+      """
+  })
+}
+
 test "a line of spaces and tabs is skipped" with scenarios {
   (contents, option) = each(("0,1\n ", ""), (" \t\r\n5,7\r\n\t\r\n0,1\r\n  \r\n", "--header yes"))
   with_tool(() => {
@@ -30,6 +45,7 @@ test "a line of spaces and tabs counts as a line, but not as an example" with sc
   (contents, message) = each(
     (" \n0,1\n\t\n0,x\n", "line 4: column 2 isn't a finite number"),
     ("0,1\n , \n", "line 2: column 1 isn't a finite number"),
+    ("0,1\n \n\" \"\n", "line 3: the shape needs 2 columns, but there are 1"),
     (" \n\t\n", "there are no examples"),
   )
   with_tool(() => {
@@ -40,5 +56,18 @@ test "a line of spaces and tabs counts as a line, but not as an example" with sc
 test "a very small target gives the same table as an ordinary one" with scenarios {
   with_tool(() => {
     expect table_in(search_file("0,1e-150\n", shape: "1,1").stdout) == one_example_table
+  })
+}
+
+test "a tiny target counts as 0, which is fitted from the start" with scenarios {
+  with_tool(() => {
+    scenarios.write_file("data.csv", "0,1e-250\n")
+    result =
+      run_command("data.csv --shape 1,1 --seed 1 --steps 100 --warmups 0 --peaks 0.5,100 --jobs 1")
+    expect result.exit_code == 0
+    expect table_in(result.stdout) == """
+      warmup  highest stable  peak 0.5  peak 100
+      0       100             stable    stable
+      """
   })
 }

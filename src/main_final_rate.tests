@@ -93,6 +93,9 @@ test "a final rate is written as a peak is, and changes nothing if it's the peak
   })
 }
 
+const above_a_peak =
+  "--final-rate is above one of the peaks, but the rate may never pass its peak (see --help)"
+
 test "a final rate that would take a run past its peak is refused" with scenarios {
   arguments = each(
     "--steps 6 --warmups 2 --peaks 0.5",
@@ -101,9 +104,7 @@ test "a final rate that would take a run past its peak is refused" with scenario
     "--steps 2 --warmups {each(0, 1)} --peaks 0.5",
   )
   with_tool(() => {
-    expect run_command("{one_job_on_parabola} {arguments} --final-rate 1") == refusal(
-      "--final-rate is above one of the peaks, but the rate may never pass its peak (see --help)"
-    )
+    expect run_command("{one_job_on_parabola} {arguments} --final-rate 1") == refusal(above_a_peak)
   })
 }
 
@@ -114,6 +115,21 @@ test "any final rate changes nothing if no run has a step after its warmup" with
     result = run_command("{command} --final-rate {each("0", "1", "1e300")}")
     expect result.exit_code == 0
     expect result == run_command(command)
+  })
+}
+
+test "a final rate may be above some of the peaks only if every warmup fills the budget"
+    with scenarios {
+  command = "{one_job_on_parabola} --steps 4 --peaks 0.5,1.5,3 --final-rate 2"
+  with_tool(() => {
+    result = run_command("{command} --warmups 4")
+    expect result.exit_code == 0
+    expect table_in(result.stdout) == """
+      warmup  highest stable  peak 0.5  peak 1.5  peak 3
+      4       1.5             stable    stable    diverged@3
+      """
+
+    expect run_command("{command} --warmups 3,4") == refusal(above_a_peak)
   })
 }
 

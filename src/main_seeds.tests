@@ -102,6 +102,13 @@ test "a dataset is refused for the lowest seed whose loss isn't finite" with sce
   })
 }
 
+test "a refusal doesn't name a seed that's only repeated" with scenarios {
+  with_tool(() => {
+    expect run_command("huge.csv --shape 1,1 --seeds 5,5 --steps 4 --warmups 0 --peaks 1 --jobs 1")
+      == refusal("the loss isn't finite even before training, so scale the dataset down")
+  })
+}
+
 test "the seeds have to be whole numbers, given by exactly one option" with scenarios {
   (arguments, message) = each(
     (
