@@ -1,6 +1,7 @@
 #!/bin/sh
 # Runs the built program, $PROGRAM, on a large grid, on a large dataset and with many seeds.
 set -eu
+. "$(dirname "$0")/helpers.sh"
 
 # On this example a step multiplies the loss, which starts at 1, by (1 - 2 * rate)^2. So awk can
 # work out all 10,000 cells without training anything.
@@ -31,19 +32,19 @@ for final in '' 0 0.03125; do
       }
       for (warmup = 0; warmup < 100; warmup++) print warmup, highest[warmup]
     }' > expected
-  awk 'NR > 1 && NR <= 101 { print $1, $2 }' out | diff expected -
+  table_columns 1,2 | diff expected -
 
   # Every cell that isn't stable has one line in the log.
-  unstable=$(awk 'NR > 1 && NR <= 101 { for (i = 3; i <= NF; i++) n += $i != "stable" } END { print n }' out)
-  [ "$(wc -l < err)" -eq "$unstable" ] || { echo "expected $unstable lines in the log"; exit 1; }
+  unstable=$(marks | tr ' ' '\n' | grep -c -v -x stable)
+  expect_same 'lines in the log' "$(log_line_count)" "$unstable"
 done
 
 awk 'BEGIN { for (i = 0; i < 200000; i++) print sin(i) "," cos(3 * i) "," sin(i) * cos(3 * i) }' > large.csv
 "$PROGRAM" large.csv --shape 2,16,1 --seed 1 --steps 10 --warmups 0,10 --peaks 0.01,50 > out 2> err
-[ "$(awk 'NR == 2 || NR == 3 { printf "%s ", $2 }' out)" = '0.01 0.01 ' ] || { cat out; exit 1; }
+expect_same '200,000 examples' "$(answers)" '0:0.01 10:0.01'
 
 # This is about as many seeds as one argument can hold. The seed makes no difference on the parabola.
 "$PROGRAM" parabola.csv --shape 1,1 --seeds "$(seq -s, 20000)" --steps 4 --warmups 0,2,4 \
   --peaks 0.5,1.5,3 --jobs 4 > out 2> err
-[ "$(awk 'NR > 1 && NR <= 4 { printf "%s ", $2 }' out)" = '0.5 0.5 1.5 ' ] || { cat out; exit 1; }
-[ "$(wc -l < err)" -eq 5 ] || { echo "expected 5 lines in the log"; exit 1; }
+expect_same '20,000 seeds' "$(answers)" '0:0.5 2:0.5 4:1.5'
+expect_same 'lines in the log' "$(log_line_count)" 5

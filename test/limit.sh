@@ -1,6 +1,7 @@
 #!/bin/sh
 # Measures the memory that the built program, $PROGRAM, really uses, and compares that with its limit.
 set -eu
+. "$(dirname "$0")/helpers.sh"
 
 [ -x /usr/bin/time ] || { echo 'it needs GNU time to measure memory' > "$SKIP_FILE"; exit 0; }
 
@@ -71,16 +72,6 @@ try_dataset() {
   expect_limits_kept expect_dataset_refused data.csv --shape $2,1 $one_run
 }
 
-# Prints $1, $2 times over, and then $3.
-repeat() {
-  awk -v part="$1" -v count=$2 -v end="${3:-}" 'BEGIN {
-    for (i = 0; i < 1000; i++) block = block part
-    for (; count >= 1000; count -= 1000) printf "%s", block
-    for (; count > 0; count--) printf "%s", part
-    printf "%s", end
-  }'
-}
-
 # A dataset can take its room in its text, its numbers, a row's cells or a single cell.
 head -1000000 large.csv | try_dataset 'long numbers' 2
 repeat '0,1,1\n' 2000000 | try_dataset 'short numbers' 2
@@ -134,7 +125,7 @@ expect_training_refused() {
   [ $code -eq 102 ] && [ ! -s out ] && grep -q -e --jobs err || give_up 'expected a refusal'
 }
 
-printf '0,0,0\n0,1,1\n1,0,1\n1,1,0\n' > xor.csv
+xor_rows > xor.csv
 
 what='1,000 narrow layers with 256 jobs'
 measure 20 xor.csv --shape "2$(repeat ,1 1000)" --seed 1 --steps 200 --warmups "$(seq -s, 0 63)" \

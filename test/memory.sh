@@ -2,8 +2,9 @@
 # Checks that the built program, $PROGRAM, refuses a search that doesn't fit in memory. STET_MEMORY
 # stands in for a small machine, so nothing here comes near the memory of the real one.
 set -eu
+. "$(dirname "$0")/helpers.sh"
 
-printf '0,0,0\n0,1,1\n1,0,1\n1,1,0\n' > xor.csv
+xor_rows > xor.csv
 
 # Searches four cells, and expects a table with code 0, or else only a message.
 expect_code() {

@@ -1,35 +1,27 @@
 #!/bin/sh
 # Runs the built program, $PROGRAM, on real threads. It starts in an empty folder.
 set -eu
-
-expect_same() {
-  [ "$1" = "$2" ] || { echo "expected '$2', but got '$1'"; exit 1; }
-}
-
-# Prints each warmup with its highest stable peak.
-answers() {
-  awk 'NR > 1 && NF == 0 { exit } NR > 1 { printf "%s:%s ", $1, $2 }' out
-}
+. "$(dirname "$0")/helpers.sh"
 
 # Without a warmup every peak here finishes, but with one, 0.7 diverges at its last step.
-printf '0,0,0\n0,1,1\n1,0,1\n1,1,0\n' > xor.csv
+xor_rows > xor.csv
 for jobs in 1 2 8 256; do
   "$PROGRAM" xor.csv --shape 2,3,1 --seed 10 --steps 30 --warmups 0,10 --peaks 0.5,0.6,0.7,0.8 \
     --max-growth 2 --jobs $jobs > out 2> err
-  expect_same "$(answers)" '0:0.6 10:0.6 '
+  expect_same "one seed with $jobs jobs" "$(answers)" '0:0.6 10:0.6'
 
   # Alone, seed 16 gives 0:0.5 10:0.6.
   "$PROGRAM" xor.csv --shape 2,3,1 --seeds 16,10 --steps 30 --warmups 0,10 --peaks 0.5,0.6,0.7,0.8 \
     --max-growth 2 --jobs $jobs > out 2> err
-  expect_same "$(answers)" '0:0.5 10:0.6 '
+  expect_same "two seeds with $jobs jobs" "$(answers)" '0:0.5 10:0.6'
 done
 
 code=0
 "$PROGRAM" missing.csv --shape 1,1 --seed 1 --steps 1 --warmups 0 --peaks 1 2> err || code=$?
-expect_same $code 2
+expect_same 'the code for a missing dataset' $code 2
 
 if [ -w /dev/full ]; then
   code=0
   "$PROGRAM" xor.csv --shape 2,1 --seed 1 --steps 1 --warmups 0 --peaks 0.1 > /dev/full 2> err || code=$?
-  expect_same $code 3
+  expect_same 'the code for a full disk' $code 3
 fi
