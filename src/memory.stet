@@ -8,8 +8,8 @@ import ./seeds { SeedCount }
 const bytes_per_number = 8.0
 const bytes_per_megabyte = 1_048_576.0
 
-// These were measured on the built program, and test/limit.sh checks them. They're in bytes, except
-// that a waste is a share of the list's size.
+// These were measured on the built program, and test/memory_measured.sh checks them. They're in
+// bytes, except that a waste is a share of the list's size.
 const bookkeeping_per_column = 48.0
 const bookkeeping_per_list = 40.0
 const small_list_waste = 0.3

@@ -41,3 +41,21 @@ marks() {
 log_line_count() {
   echo $(($(wc -l < err)))
 }
+
+# Runs a command with a memory limit of $1 MB, and prints how it ended. A refusal for lack of memory
+# is named for what its message blames.
+outcome_within() {
+  local megabytes="$1" code=0
+  shift
+  STET_MEMORY=${megabytes}M "$@" > out 2> err || code=$?
+
+  if [ $code -eq 0 ] && [ -s out ]; then echo table
+  elif [ -s out ]; then echo "code $code after some output"
+  elif [ $code -eq 2 ]; then echo bad-input
+  elif [ $code -ne 102 ]; then echo "code $code"
+  elif grep -q -e '--seeds or --jobs' err; then echo seeds-refused
+  elif grep -q -e --jobs err; then echo jobs-refused
+  elif grep -q dataset err && ! grep -q -e --shape err; then echo dataset-refused
+  else echo 'code 102 with nothing to blame'
+  fi
+}
