@@ -45,3 +45,32 @@ expect_outcome table 330 $eight_seeds --jobs 256
 narrow="$one_cell --shape 2$(repeat ,1 1000) --seeds $(seq -s, 500) --jobs 1"
 expect_outcome seeds-refused 80 $narrow
 expect_outcome table 120 $narrow
+
+# No machine has room for this one.
+echo 0,1 > parabola.csv
+one_step='--steps 1 --warmups 0 --peaks 1 --jobs 1'
+expect_outcome seeds-refused 20000 parabola.csv --shape 1,10000000,10000000,1 --seeds 1,2 $one_step
+
+# Checks what the last search wrote on standard error.
+expect_message() {
+  expect_same 'the message' "$(cat err)" "warmup-finder: $1"
+}
+
+# A message names the dataset's file if that's to blame, and otherwise the options to lower.
+repeat '0,1\n' 5000000 > long.csv
+expect_outcome dataset-refused 16 long.csv --shape 1,1 --seed 1 $one_step
+expect_message 'long.csv: the dataset is larger than the memory limit'
+
+limit='of memory, but the limit is 20 MB'
+expect_outcome dataset-refused 20 long.csv --shape 1,1 --seed 1 $one_step
+expect_message "long.csv: reading the dataset needs about 96 MB $limit"
+
+repeat '0,' 200000 '1\n' > wide.csv
+expect_outcome dataset-refused 20 wide.csv --shape 1,1,200000 --seeds 1,2 $one_step
+expect_message "wide.csv: even the smallest search of this dataset needs about 26 MB $limit"
+
+expect_outcome jobs-refused 20 parabola.csv --shape 1,2000,2000,1 --seeds 5,5 $one_step
+expect_message "training 1 at a time needs about 161 MB $limit, so use a smaller --shape or fewer --jobs"
+
+expect_outcome seeds-refused 20 parabola.csv --shape 1,2000,2000,1 --seeds 1,2 $one_step
+expect_message "training 1 at a time needs about 226 MB $limit, so use a smaller --shape or fewer --seeds or --jobs"
