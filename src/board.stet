@@ -1,6 +1,6 @@
 // The state of every cell in the grid, and what a divergence means for the others.
 import ./schedule { Cell, Peak, Warmup }
-import ./seeds { SeedCount, SeedId }
+import ./seeds { SeedCount, SeedId, names_seeds }
 import ./training { Divergence }
 
 // A cell has a run for each seed. It's running from when the first begins until the last finishes.
@@ -20,8 +20,9 @@ pub fn Status.label(self, seed_count: SeedCount) -> Text {
     :waiting => "waiting"
     :running => "running"
     :finished => "stable"
-    :diverged(divergence) if seed_count == 1 => "diverged@{divergence.step}"
-    :diverged(divergence) => "diverged@{divergence.step}(seed={divergence.seed})"
+    :diverged(divergence) if names_seeds(seed_count) =>
+      "diverged@{divergence.step}(seed={divergence.seed})"
+    :diverged(divergence) => "diverged@{divergence.step}"
     :ruled_out(:inferred) => "inferred"
     :ruled_out(:cut_short) => "cut-short"
     :ruled_out(:overruled) => "overruled"

@@ -11,6 +11,7 @@ import ./memory
 import ./options { Options }
 import ./report
 import ./search
+import ./seeds { names_seeds }
 import ./training { Setup }
 
 const bad_input: u8 = 2
@@ -91,7 +92,7 @@ fn main() -> u8 {
       return io.report(out_of_memory, "warmup-finder: {given.dataset.text()}: {e}")
     }
 
-    counts: LogLine = if grid.seed_count == 1 { "--jobs" } else { "--seeds or --jobs" }
+    counts: LogLine = if names_seeds(grid.seed_count) { "--seeds or --jobs" } else { "--jobs" }
     return io.report(
       out_of_memory,
       "warmup-finder: {e}, so use a smaller --shape or fewer {counts}",
@@ -100,7 +101,12 @@ fn main() -> u8 {
 
   final_rate = given.final_rate?.rate
   setup = Setup(examples, shape, seeds, given.steps, given.max_growth, final_rate) catch e {
-    whose: LogLine = if grid.seed_count == 1 { "the loss" } else { "the loss for seed {e.seed}" }
+    whose: LogLine = if names_seeds(grid.seed_count) {
+      "the loss for seed {e.seed}"
+    } else {
+      "the loss"
+    }
+
     return io.report(
       bad_input,
       "warmup-finder: {whose} isn't finite even before training, so scale the dataset down",

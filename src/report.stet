@@ -2,6 +2,7 @@
 import unicode
 import ./board { Board, Entry }
 import ./schedule { Cell, Peak, Warmup }
+import ./seeds { names_seeds }
 
 const one_seed_legend = """
   stable      ran every step without diverging
@@ -24,7 +25,7 @@ const several_seeds_legend = """
 pub fn render(grid: Board) -> Text {
   claim result.starts_with(unicode.format_table(table_of(grid), []))
 
-  legend = if grid.seed_count == 1 { one_seed_legend } else { several_seeds_legend }
+  legend = if names_seeds(grid.seed_count) { several_seeds_legend } else { one_seed_legend }
   "{unicode.format_table(table_of(grid), [])}\n{legend}"
 }
 

@@ -3,7 +3,7 @@ import cores
 import logging
 import ./board { Board, Entry, Id }
 import ./schedule { Cell }
-import ./seeds { SeedCount, SeedId }
+import ./seeds { SeedCount, SeedId, names_seeds }
 import ./training { Divergence, Run, Setup }
 
 // `cores.each` can't start more threads than this.
@@ -125,7 +125,7 @@ fn record_divergence(id: Id, cell: Cell, divergence: Divergence, seed_count: See
 
 fn log_divergence(cell: Cell, divergence: Divergence, ruled_out: [Entry], seed_count: SeedCount) {
   var fields: List<(LogLine, LogLine)> = [("warmup", "{cell.warmup}"), ("peak", "{cell.peak}")]
-  if seed_count > 1 { fields.push(("seed", "{divergence.seed}")) }
+  if names_seeds(seed_count) { fields.push(("seed", "{divergence.seed}")) }
   fields.push(("step", "{divergence.step}"))
   fields.push(("loss", "{divergence.loss}"))
   logging.info("diverged", fields)

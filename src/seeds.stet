@@ -25,3 +25,7 @@ pub fn Seeds.of(take numbers: List<Int>) -> Seeds? {
   numbers.dedup()
   Seeds { numbers }
 }
+
+// Whether the table, the log and the messages speak of seeds. A lone seed is never named, so that
+// `--seeds 5` gives just what `--seed 5` does.
+pub fn names_seeds(seed_count: SeedCount) -> Bool { seed_count > 1 }
