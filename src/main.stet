@@ -11,7 +11,6 @@ import ./memory
 import ./options { Options }
 import ./report
 import ./search
-import ./seeds { names_seeds }
 import ./training { Setup }
 
 const bad_input: u8 = 2
@@ -72,12 +71,9 @@ fn main() -> u8 {
   examples = read_examples(given, limit) catch e {
     file = given.dataset.text()
     return match e {
-      io.Error { reason: :too_large, .. } => io.report(
-        out_of_memory,
-        "warmup-finder: {file}: the dataset is larger than the memory limit",
-      )
       io.Error(error) => io.report(bad_input, "warmup-finder: {error}")
-      memory.Shortage(shortage) => io.report(out_of_memory, "warmup-finder: {file}: {shortage}")
+      memory.DatasetShortage(shortage) =>
+        io.report(out_of_memory, "warmup-finder: {file}: {shortage}")
       dataset.Problem(problem) => io.report(bad_input, "warmup-finder: {file}: {problem}")
     }
   }
@@ -88,29 +84,17 @@ fn main() -> u8 {
   // A job that had no run to train would still take a thread's memory.
   jobs = min(given.jobs else cores.count(), grid.entries.size * grid.seed_count)
   memory.check_room(shape, examples, grid.seed_count, jobs, limit) catch e {
-    if e.is_from_dataset() {
-      return io.report(out_of_memory, "warmup-finder: {given.dataset.text()}: {e}")
+    file = given.dataset.text()
+    return match e {
+      memory.DatasetShortage(shortage) =>
+        io.report(out_of_memory, "warmup-finder: {file}: {shortage}")
+      memory.SearchShortage(shortage) => io.report(out_of_memory, "warmup-finder: {shortage}")
     }
-
-    counts: LogLine = if names_seeds(grid.seed_count) { "--seeds or --jobs" } else { "--jobs" }
-    return io.report(
-      out_of_memory,
-      "warmup-finder: {e}, so use a smaller --shape or fewer {counts}",
-    )
   }
 
   final_rate = given.final_rate?.rate
   setup = Setup(examples, shape, seeds, given.steps, given.max_growth, final_rate) catch e {
-    whose: LogLine = if names_seeds(grid.seed_count) {
-      "the loss for seed {e.seed}"
-    } else {
-      "the loss"
-    }
-
-    return io.report(
-      bad_input,
-      "warmup-finder: {whose} isn't finite even before training, so scale the dataset down",
-    )
+    return io.report(bad_input, "warmup-finder: {e}")
   }
 
   settled = search.search(setup, grid, jobs)
@@ -123,7 +107,13 @@ fn main() -> u8 {
 
 // The file's text is freed when this returns, so training has its room.
 fn read_examples(given: Options, memory_limit: Int?) -> Dataset {
-  text = io.read_text(given.dataset.path(), memory_limit else system.no_limit)
+  text = io.read_text(
+    given.dataset.path(),
+    memory_limit else system.no_limit,
+  ) catch io.Error { reason: :too_large, .. } {
+    fail memory.DatasetShortage.to_hold_text
+  }
+
   memory.check_room_to_parse(text, memory_limit)
   dataset.parse(text, given.layers.shape.example_width(), given.header)
 }

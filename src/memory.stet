@@ -3,7 +3,7 @@
 // before any network is made.
 import ./dataset { Dataset, Width }
 import ./network { Shape }
-import ./seeds { SeedCount }
+import ./seeds { SeedCount, names_seeds }
 
 const bytes_per_number = 8.0
 const bytes_per_megabyte = 1_048_576.0
@@ -19,33 +19,47 @@ const most_spare_per_thread = 100_000.0
 
 const csv_marks = ascii_set(",\"\r\n")
 
-// `least_training` is one run of the smallest network that the dataset's columns allow.
-type Work = reading | least_training | training(runs: Int)
+// How much some work would need, and the limit that this is over.
+data Excess { needed_bytes: F64, limit_bytes: F64 }
 
-pub type Shortage { needed_bytes: F64, limit_bytes: F64, work: Work }
-
-Shortage is Shown {
+Excess is Shown {
   fn text(self) -> LogLine {
     needed = (@needed_bytes / bytes_per_megabyte).ceil()
     limit = (@limit_bytes / bytes_per_megabyte).floor()
-    work: LogLine = match @work {
-      :reading => "reading the dataset"
-      :least_training => "even the smallest search of this dataset"
-      :training(runs) => "training {runs} at a time"
-    }
-
-    "{work} needs about {needed} MB of memory, but the limit is {limit} MB"
+    "about {needed} MB of memory, but the limit is {limit} MB"
   }
 }
 
-// Whether a smaller shape, or fewer seeds or jobs, would be of no help.
-pub fn Shortage.is_from_dataset(self) -> Bool { @work is not :training(_) }
+// The dataset is too large, so a smaller shape, or fewer seeds or jobs, would be of no help.
+pub type DatasetShortage = to_hold_text | to_parse(Excess) | to_train(Excess)
+
+DatasetShortage is Shown {
+  fn text(self) -> LogLine {
+    match self {
+      :to_hold_text => "the dataset is larger than the memory limit"
+      :to_parse(excess) => "reading the dataset needs {excess}"
+      :to_train(excess) => "even the smallest search of this dataset needs {excess}"
+    }
+  }
+}
+
+// This search is too large, but a smaller one of the same dataset would fit.
+pub type SearchShortage { excess: Excess, seed_count: SeedCount, runs: Int }
+
+SearchShortage is Shown {
+  fn text(self) -> LogLine {
+    counts: LogLine = if names_seeds(@seed_count) { "--seeds or --jobs" } else { "--jobs" }
+    "training {@runs} at a time needs {@excess}, so use a smaller --shape or fewer {counts}"
+  }
+}
 
 // Fails if a dataset's text, and what it's parsed into, would need more than `limit` bytes.
 pub fn check_room_to_parse(text: Str, limit: Int?) {
   limit_bytes = F64(limit else return)
   needed_bytes = bytes_to_parse(text)
-  if needed_bytes > limit_bytes { fail Shortage { needed_bytes, limit_bytes, work: :reading } }
+  if needed_bytes > limit_bytes {
+    fail DatasetShortage.to_parse(Excess { needed_bytes, limit_bytes })
+  }
 }
 
 fn bytes_to_parse(text: Str) -> F64 {
@@ -98,10 +112,10 @@ pub fn check_room(shape: Shape, examples: Dataset, seed_count: SeedCount, runs: 
     bytes_needed([inputs, 1, outputs], examples, 1, 1),
   )
   if least_bytes > limit_bytes {
-    fail Shortage { needed_bytes: least_bytes, limit_bytes, work: :least_training }
+    fail DatasetShortage.to_train(Excess { needed_bytes: least_bytes, limit_bytes })
   }
 
-  fail Shortage { needed_bytes, limit_bytes, work: :training(runs) }
+  fail SearchShortage { excess: Excess { needed_bytes, limit_bytes }, seed_count, runs }
 }
 
 // This counts in floats, since the total may not fit in an Int.

@@ -10,38 +10,40 @@ fn check_for(widths: [dataset.Width], runs: Int, limit: Int?, seed_count: SeedCo
 test "a search fits if the limit covers what's shared, and each of its runs" {
   (runs, bytes) = each((1, 93_140), (4, 370_642))
   check_for([2, 3, 1], runs, bytes)
-  expect check_for([2, 3, 1], runs, bytes - 1) fails Shortage { .. }
+  expect check_for([2, 3, 1], runs, bytes - 1) fails SearchShortage { .. }
 }
 
 test "each further seed needs room for its start, but not for the examples" {
   (seed_count, runs, bytes) = each((2, 1, 93_140 + 590), (11, 4, 370_642 + 5904))
   check_for([2, 3, 1], runs, bytes, seed_count)
-  expect check_for([2, 3, 1], runs, bytes - 1, seed_count) fails Shortage { .. }
+  expect check_for([2, 3, 1], runs, bytes - 1, seed_count) fails SearchShortage { .. }
 }
 
 // The smallest search of these examples has a shape of 2,1, and takes 91,382.4 bytes.
 test "the dataset is blamed just if no shape, seeds or jobs would fit" {
-  (limit, expected) = each((91_382, true), (91_383, false))
-  expect check_for([2, 3, 1], each(1, 4), limit, each(1, 2)) fails Shortage { work, .. }
-    and (work is :least_training) == expected
+  (runs, seed_count) = (each(1, 4), each(1, 2))
+  expect check_for([2, 3, 1], runs, 91_382, seed_count) fails DatasetShortage.to_train(_)
+  expect check_for([2, 3, 1], runs, 91_383, seed_count) fails SearchShortage { .. }
 }
 
 test "a need that's beyond any Int is refused, unless there's no limit" {
-  expect check_for([2, 1 << 55, 1], 256, Int.max_value()) fails Shortage { .. }
+  expect check_for([2, 1 << 55, 1], 256, Int.max_value()) fails SearchShortage { .. }
   check_for([2, 1 << 55, 1], 256, none)
 }
 
 test "a refusal says how much memory is needed" {
-  expect "{Shortage { needed_bytes: 3e8, limit_bytes: 1e8, work: :training(4) }}"
-    == "training 4 at a time needs about 287 MB of memory, but the limit is 95 MB"
-  expect "{Shortage { needed_bytes: 3e8, limit_bytes: 1e8, work: :reading }}"
+  excess = Excess { needed_bytes: 3e8, limit_bytes: 1e8 }
+  expect "{SearchShortage { excess, seed_count: 1, runs: 4 }}"
+    == "training 4 at a time needs about 287 MB of memory, but the limit is 95 MB, "
+      + "so use a smaller --shape or fewer --jobs"
+  expect "{DatasetShortage.to_parse(excess)}"
     == "reading the dataset needs about 287 MB of memory, but the limit is 95 MB"
 }
 
 // There are 14 bytes of text, 48 of numbers, and 3 columns that take 48 + 3 each.
 test "a dataset fits if the limit covers its text, its numbers and a row" {
   check_room_to_parse("0,1,1\n1,1,0.5\n", 215)
-  expect check_room_to_parse("0,1,1\n1,1,0.5\n", 214) fails Shortage { work: :reading, .. }
+  expect check_room_to_parse("0,1,1\n1,1,0.5\n", 214) fails DatasetShortage.to_parse(_)
 }
 
 type Piece = digit | comma | line_end | crlf | quoted

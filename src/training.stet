@@ -2,7 +2,7 @@
 import ./dataset { Dataset }
 import ./network { Measurement, Network, Shape }
 import ./schedule { Cell, Rate, Step }
-import ./seeds { SeedId, Seeds }
+import ./seeds { SeedCount, SeedId, Seeds, names_seeds }
 
 // How many times its starting value the loss may reach.
 pub type Growth = F64 where it >= 1.0 and it.is_finite(), "must be at least 1"
@@ -28,7 +28,14 @@ pub type Setup {
   }
 
 // This seed's loss isn't finite to begin with, and no rate would be to blame for that.
-pub data BadStart { seed: Int }
+pub data BadStart { seed: Int, seed_count: SeedCount }
+
+BadStart is Shown {
+  fn text(self) -> LogLine {
+    loss: LogLine = if names_seeds(@seed_count) { "the loss for seed {@seed}" } else { "the loss" }
+    "{loss} isn't finite even before training, so scale the dataset down"
+  }
+}
 
 pub fn Setup.new(
   take examples: Dataset,
@@ -42,7 +49,7 @@ pub fn Setup.new(
     == every seed in seeds.numbers { Network(shape, seed).measure(examples).loss.is_finite() }
 
   // A refusal names the lowest seed that's at fault.
-  claim if fails BadStart { seed: named } {
+  claim if fails BadStart { seed: named, .. } {
     seeds.numbers.has(named)
       and not Network(shape, named).measure(examples).loss.is_finite()
       and every seed in seeds.numbers {
@@ -65,7 +72,7 @@ pub fn Setup.new(
   for seed in seeds.numbers {
     network = Network(shape, seed)
     measurement = network.measure(examples)
-    if not measurement.loss.is_finite() { fail BadStart { seed } }
+    if not measurement.loss.is_finite() { fail BadStart { seed, seed_count: seeds.numbers.size } }
     starts.push(Start { seed, network, measurement })
   }
 

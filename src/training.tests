@@ -78,13 +78,17 @@ test "a loss that isn't a number diverges" {
 }
 
 test "there's no setup if the loss isn't finite before training" {
-  expect setup_for("0,1e200", [1, 1], [0], 5, 10.0) fails BadStart { seed: 0 }
+  expect setup_for("0,1e200", [1, 1], [0], 5, 10.0) fails BadStart { seed: 0, seed_count: 1 }
 }
 
 // The loss is the square of 1.3e154 times the one weight, which is too large for seeds 9 and 16.
 test "a setup is refused for the lowest seed whose loss isn't finite" {
-  expect setup_for("1.3e154,0", [1, 1], [16, 1, 9], 5, 10.0) fails BadStart { seed: 9 }
-  expect setup_for("1.3e154,0", [1, 1], [16, 1], 5, 10.0) fails BadStart { seed: 16 }
+  expect setup_for("1.3e154,0", [1, 1], [16, 1, 9], 5, 10.0) fails BadStart {
+    seed: 9,
+    seed_count: 3,
+  }
+
+  expect setup_for("1.3e154,0", [1, 1], [16, 1], 5, 10.0) fails BadStart { seed: 16, seed_count: 2 }
   expect setup_for("1.3e154,0", [1, 1], [1], 5, 10.0).starts.size == 1
 }
 
