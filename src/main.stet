@@ -1,5 +1,6 @@
 // warmup-finder DATASET --shape WIDTHS (--seed N | --seeds LIST) --steps N
-//   --warmups LIST --peaks LIST [--final-rate R]
+//   --warmups LIST --peaks LIST [--final-rate R] [--max-growth MULTIPLE] [--header yes|no]
+//   [--jobs N]
 import cli
 import cores
 import io
@@ -12,6 +13,8 @@ import ./options { Options }
 import ./report
 import ./search
 import ./training { Setup }
+
+const command_name = "warmup-finder"
 
 const bad_input: u8 = 2
 const lost_output: u8 = 3
@@ -65,55 +68,55 @@ fn main() -> u8 {
     last search.search returned settled and io.printed() == report.render(settled).bytes
   }
 
-  given = cli.read<Options>("warmup-finder", reject_repeats: true) catch e { return cli.report(e) }
-  shape = given.layers.shape
-  limit = runtime.read(:memory_limit)
-  examples = read_examples(given, limit) catch e {
+  given = cli.read<Options>(command_name, reject_repeats: true) catch e { return cli.report(e) }
+  settled = run_search(given) catch e {
     file = given.dataset.text()
     return match e {
-      io.Error(error) => io.report(bad_input, "warmup-finder: {error}")
-      memory.DatasetShortage(shortage) =>
-        io.report(out_of_memory, "warmup-finder: {file}: {shortage}")
-      dataset.Problem(problem) => io.report(bad_input, "warmup-finder: {file}: {problem}")
+      io.Error(error) => complain(bad_input, "{error}")
+      dataset.Problem(problem) => complain(bad_input, "{problem}", file)
+      training.BadStart(bad_start) => complain(bad_input, "{bad_start}")
+      memory.DatasetShortage(shortage) => complain(out_of_memory, "{shortage}", file)
+      memory.SearchShortage(shortage) => complain(out_of_memory, "{shortage}")
     }
   }
 
-  seeds = given.all_seeds()
-  grid = Board(given.warmups.items, given.peaks.items, seeds.numbers.size)
-
-  // A job that had no run to train would still take a thread's memory.
-  jobs = min(given.jobs else cores.count(), grid.entries.size * grid.seed_count)
-  memory.check_room(shape, examples, grid.seed_count, jobs, limit) catch e {
-    file = given.dataset.text()
-    return match e {
-      memory.DatasetShortage(shortage) =>
-        io.report(out_of_memory, "warmup-finder: {file}: {shortage}")
-      memory.SearchShortage(shortage) => io.report(out_of_memory, "warmup-finder: {shortage}")
-    }
-  }
-
-  final_rate = given.final_rate?.rate
-  setup = Setup(examples, shape, seeds, given.steps, given.max_growth, final_rate) catch e {
-    return io.report(bad_input, "warmup-finder: {e}")
-  }
-
-  settled = search.search(setup, grid, jobs)
   io.write_stdout(report.render(settled)) catch e {
-    return io.report(lost_output, "warmup-finder: the output is incomplete: {e}")
+    return complain(lost_output, "the output is incomplete: {e}")
   }
 
   0
 }
 
+fn run_search(given: Options) -> Board {
+  memory_limit = runtime.read(:memory_limit)
+  examples = read_examples(given, memory_limit)
+  shape = given.layers.shape
+  seeds = given.all_seeds()
+  grid = Board(given.warmups.items, given.peaks.items, seeds.numbers.size)
+
+  // A job that had no run to train would still take a thread's memory.
+  jobs = min(given.jobs else cores.count(), grid.entries.size * grid.seed_count)
+  memory.check_room(shape, examples, grid.seed_count, jobs, memory_limit)
+
+  setup = Setup(examples, shape, seeds, given.steps, given.max_growth, given.final_rate?.rate)
+  search.search(setup, grid, jobs)
+}
+
 // The file's text is freed when this returns, so training has its room.
 fn read_examples(given: Options, memory_limit: Int?) -> Dataset {
-  text = io.read_text(
-    given.dataset.path(),
-    memory_limit else system.no_limit,
-  ) catch io.Error { reason: :too_large, .. } {
+  max_bytes = memory_limit else system.no_limit
+  text = io.read_text(given.dataset.path(), max_bytes) catch io.Error { reason: :too_large, .. } {
     fail memory.DatasetShortage.to_hold_text
   }
 
   memory.check_room_to_parse(text, memory_limit)
   dataset.parse(text, given.layers.shape.example_width(), given.header)
+}
+
+// Writes a message on standard error, and returns `code`. The file is passed on its own, since a
+// name that began a LogLine would always be put in quotes.
+fn complain(code: u8, message: LogLine, file: Str? = none) -> u8 {
+  command = system.unquoted_line(command_name)
+  if file is some(name) { return io.report(code, "{command}: {name}: {message}") }
+  io.report(code, "{command}: {message}")
 }
