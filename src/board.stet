@@ -36,14 +36,14 @@ pub type Id = Size
 
 // How far the runs have got. They begin in order, so it's enough to know which is next and which
 // are under way. It says nothing about a cell that has diverged or been ruled out.
-type Progress { next: Id = 0, next_seed: SeedId = 0, under_way: List<(Id, SeedId)> = [] }
+type Progress { next: Id = 0, next_seed_id: SeedId = 0, under_way: List<(Id, SeedId)> = [] }
 
-spec fn Progress.has_begun(self, id: Int, seed: Int) -> Bool {
-  id < @next or (id == @next and seed < @next_seed)
+spec fn Progress.has_begun(self, id: Int, seed_id: Int) -> Bool {
+  id < @next or (id == @next and seed_id < @next_seed_id)
 }
 
-spec fn Progress.has_finished(self, id: Int, seed: Int) -> Bool {
-  @has_begun(id, seed) and every run in @under_way { run.0 != id or run.1 != seed }
+spec fn Progress.has_finished(self, id: Int, seed_id: Int) -> Bool {
+  @has_begun(id, seed_id) and every run in @under_way { run.0 != id or run.1 != seed_id }
 }
 
 // `entries` are in the order in which they start.
@@ -52,7 +52,7 @@ pub type Board {
   pub readonly seed_count: SeedCount,
   progress: Progress = Progress {},
 }
-  claim @progress.next <= @entries.size and @progress.next_seed <= @seed_count
+  claim @progress.next <= @entries.size and @progress.next_seed_id <= @seed_count
   claim every run in @progress.under_way {
     run.0 < @entries.size and run.1 < @seed_count and @progress.has_begun(run.0, run.1)
   }
@@ -88,9 +88,9 @@ pub type Board {
   }
   claim every method except [finish] {
     every id, entry in @entries {
-      every seed in 0..@seed_count {
+      every seed_id in 0..@seed_count {
         if entry.status is :waiting | :running | :finished {
-          @progress.has_finished(id, seed) == (old @progress).has_finished(id, seed)
+          @progress.has_finished(id, seed_id) == (old @progress).has_finished(id, seed_id)
         }
       }
     }
@@ -98,7 +98,8 @@ pub type Board {
 
   // A run only begins when it's handed out.
   claim every method except [start_next] {
-    @progress.next == (old @progress).next and @progress.next_seed == (old @progress).next_seed
+    @progress.next == (old @progress).next
+      and @progress.next_seed_id == (old @progress).next_seed_id
   }
 
   // The marks say truly how far each cell's runs got, a settled cell never runs again, and its
@@ -107,12 +108,12 @@ pub type Board {
     every id, entry in @entries { may_become((old @entries)[id].status, entry.status) }
   }
 
-spec fn is_waiting(entry: Entry, id: Int, seed: Int, progress: Progress) -> Bool {
-  entry.status is :waiting | :running and not progress.has_begun(id, seed)
+spec fn is_waiting(entry: Entry, id: Int, seed_id: Int, progress: Progress) -> Bool {
+  entry.status is :waiting | :running and not progress.has_begun(id, seed_id)
 }
 
 spec fn describes(status: Status, id: Int, progress: Progress, seed_count: Int) -> Bool {
-  have_all_finished = every seed in 0..seed_count { progress.has_finished(id, seed) }
+  have_all_finished = every seed_id in 0..seed_count { progress.has_finished(id, seed_id) }
   match status {
     :waiting => not progress.has_begun(id, 0)
     :running => progress.has_begun(id, 0) and not have_all_finished
@@ -180,26 +181,26 @@ pub fn Board.new(warmups: [Warmup], peaks: [Peak], seed_count: SeedCount = 1) ->
 pub fn Board.start_next(edit self) -> (Id, Cell, SeedId)? {
   claim if result is none {
     every id, entry in old @entries {
-      every seed in 0..@seed_count { not is_waiting(entry, id, seed, old @progress) }
+      every seed_id in 0..@seed_count { not is_waiting(entry, id, seed_id, old @progress) }
     }
   }
 
-  claim if result is some((id, cell, seed)) {
+  claim if result is some((id, cell, seed_id)) {
     id < @entries.size
-      and seed < @seed_count
-      and is_waiting((old @entries)[id], id, seed, old @progress)
+      and seed_id < @seed_count
+      and is_waiting((old @entries)[id], id, seed_id, old @progress)
       and @entries[id].status is :running
       and identical(@entries[id].cell, cell)
   }
 
   // It passes over no run that's waiting, and leaves just the later ones to begin.
-  claim if result is some((started, _, started_seed)) {
+  claim if result is some((started, _, started_seed_id)) {
     every id, entry in @entries {
-      every seed in 0..@seed_count {
-        is_later = id > started or (id == started and seed > started_seed)
-        was_waiting = is_waiting((old @entries)[id], id, seed, old @progress)
-        is_waiting(entry, id, seed, @progress) == (was_waiting and is_later)
-          and if was_waiting { is_later or (id == started and seed == started_seed) }
+      every seed_id in 0..@seed_count {
+        is_later = id > started or (id == started and seed_id > started_seed_id)
+        was_waiting = is_waiting((old @entries)[id], id, seed_id, old @progress)
+        is_waiting(entry, id, seed_id, @progress) == (was_waiting and is_later)
+          and if was_waiting { is_later or (id == started and seed_id == started_seed_id) }
       }
     }
   }
@@ -209,16 +210,16 @@ pub fn Board.start_next(edit self) -> (Id, Cell, SeedId)? {
   }
 
   while @progress.next < @entries.size {
-    (id, seed) = (@progress.next, @progress.next_seed)
-    if @entries[id].status is :waiting | :running and seed < @seed_count {
+    (id, seed_id) = (@progress.next, @progress.next_seed_id)
+    if @entries[id].status is :waiting | :running and seed_id < @seed_count {
       @entries[id].status = :running
-      @progress.next_seed += 1
-      @progress.under_way.push((id, seed))
-      return (id, @entries[id].cell, seed)
+      @progress.next_seed_id += 1
+      @progress.under_way.push((id, seed_id))
+      return (id, @entries[id].cell, seed_id)
     }
 
     @progress.next += 1
-    @progress.next_seed = 0
+    @progress.next_seed_id = 0
   }
 
   none
@@ -247,19 +248,19 @@ pub fn Board.is_settled(self) -> Bool {
 
 // Records that one seed's run took every step. A cell that was settled during that run's last step
 // stays as it is.
-pub fn Board.finish(edit self, id: Id, seed: SeedId) {
+pub fn Board.finish(edit self, id: Id, seed_id: SeedId) {
   require id < @entries.size
 
   // It finishes this run, and no other.
-  claim if (old @entries)[id].status is :running and (old @progress).has_begun(id, seed) {
-    @progress.has_finished(id, seed)
+  claim if (old @entries)[id].status is :running and (old @progress).has_begun(id, seed_id) {
+    @progress.has_finished(id, seed_id)
   }
 
   claim every other_id in 0..@entries.size {
-    every other_seed in 0..@seed_count {
-      if other_id != id or other_seed != seed {
-        @progress.has_finished(other_id, other_seed)
-          == (old @progress).has_finished(other_id, other_seed)
+    every other_seed_id in 0..@seed_count {
+      if other_id != id or other_seed_id != seed_id {
+        @progress.has_finished(other_id, other_seed_id)
+          == (old @progress).has_finished(other_id, other_seed_id)
       }
     }
   }
@@ -270,11 +271,11 @@ pub fn Board.finish(edit self, id: Id, seed: SeedId) {
   }
 
   if @entries[id].status is not :running { return }
-  @progress.under_way.retain(run => run != (id, seed))
+  @progress.under_way.retain(run => run != (id, seed_id))
 
   // Any run that's still under way keeps its cell from being stable.
   prove every run in @progress.under_way { not @progress.has_finished(run.0, run.1) }
-  have_all_begun = id < @progress.next or @progress.next_seed == @seed_count
+  have_all_begun = id < @progress.next or @progress.next_seed_id == @seed_count
   if have_all_begun and @progress.under_way.all(run => run.0 != id) {
     @entries[id].status = :finished
   }

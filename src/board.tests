@@ -52,7 +52,7 @@ test "a later divergence leaves alone what's already unstable" {
 
 test "a cell's runs start from its lowest seed up, before the next cell's" {
   var board = Board([0], [1.0, 2.0], 3)
-  expect List.filled_by(7, _ => board.start_next().map(((id, _, seed)) => (id, seed)))
+  expect List.filled_by(7, _ => board.start_next().map(((id, _, seed_id)) => (id, seed_id)))
     == [(0, 0), (0, 1), (0, 2), (1, 0), (1, 1), (1, 2), none]
 }
 
@@ -60,7 +60,7 @@ test "a cell is only stable once every seed has finished" {
   var board = Board([0], [1.0], 3)
   board.finish(board.start(), 0)
   for _ in 0..2 { _ = board.start() }
-  for seed in [0, 2, 2] { board.finish(0, seed) }
+  for seed_id in [0, 2, 2] { board.finish(0, seed_id) }
   expect board.statuses() == [:running]
 
   board.finish(0, 1)
@@ -87,7 +87,7 @@ test "a ruled-out cell's mark says whether none, some or all of its runs got thr
   )
   var board = Board([0], [1.0, 2.0], 2)
   for _ in 0..2 + begun { _ = board.start() }
-  for seed in 0..finished { board.finish(1, seed) }
+  for seed_id in 0..finished { board.finish(1, seed_id) }
   expect board.record_divergence(0, blow_up).map(entry => entry.status) == [:ruled_out(timing)]
   expect board.start_next() is none
 }
@@ -95,14 +95,14 @@ test "a ruled-out cell's mark says whether none, some or all of its runs got thr
 type Third = Int where 0 <= it < 3
 type Move = start | end(which: u8)
 
-// Any runs may be the ones that diverge, as `(warmup, peak - 1, seed)`, and they may end in any
+// Any runs may be the ones that diverge, as `(warmup, peak - 1, seed_id)`, and they may end in any
 // order.
 test "the answer doesn't depend on the order of the runs" (
   drawn: List<(Third, Third, Third)>,
   moves: List<Move>,
 ) {
   seed_count = each(1, 2, 3)
-  bad = drawn.map(((warmup, row, seed)) => (warmup, row, seed % seed_count))
+  bad = drawn.map(((warmup, row, seed_id)) => (warmup, row, seed_id % seed_count))
   var board = Board([0, 1, 2], [1.0, 2.0, 3.0], seed_count)
   var under_way = List<(Id, Cell, SeedId)>()
   for move in moves + List.filled(27, Move.start) + List.filled(27, Move.end(0)) {
@@ -113,11 +113,11 @@ test "the answer doesn't depend on the order of the runs" (
 
     under_way.retain(run => board.is_running(run.0))
     if under_way.is_empty() { continue }
-    (id, cell, seed) = under_way.remove(Int(which) % under_way.size)
-    if bad.any(run => run.0 == cell.warmup and F64(run.1 + 1) == cell.peak and run.2 == seed) {
+    (id, cell, seed_id) = under_way.remove(Int(which) % under_way.size)
+    if bad.any(run => run.0 == cell.warmup and F64(run.1 + 1) == cell.peak and run.2 == seed_id) {
       _ = board.record_divergence(id, blow_up)
     } else {
-      board.finish(id, seed)
+      board.finish(id, seed_id)
     }
   }
 

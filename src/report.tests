@@ -20,8 +20,8 @@ test "the table has each warmup's highest stable peak, and marks every cell" {
 test "with several seeds, a divergence names its seed" {
   var grid = Board([50, 900, 0], [0.25, 0.001], 2)
   for _ in 0..9 { _ = grid.start_next() }
-  for (id, seed) in [(0, 0), (0, 1), (2, 0), (2, 1), (3, 0), (3, 1), (4, 0)] {
-    grid.finish(id, seed)
+  for (id, seed_id) in [(0, 0), (0, 1), (2, 0), (2, 1), (3, 0), (3, 1), (4, 0)] {
+    grid.finish(id, seed_id)
   }
 
   _ = grid.record_divergence(1, Divergence { seed: -3, step: 61, loss: 99.0 })
@@ -49,11 +49,11 @@ fn work_so_far() -> Int {
 fn work_to_render(warmup_count: Int, diverging: Int) -> Int {
   peaks: List<Peak> = List.filled_by(2000 / warmup_count, at => F64(at + 1))
   var grid = Board(List.filled_by(warmup_count, at => at), peaks)
-  while grid.start_next() is some((id, _, seed)) {
+  while grid.start_next() is some((id, _, seed_id)) {
     if id == diverging {
       _ = grid.record_divergence(id, Divergence { seed: 0, step: 1, loss: 99.0 })
     } else {
-      grid.finish(id, seed)
+      grid.finish(id, seed_id)
     }
   }
 

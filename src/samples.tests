@@ -38,8 +38,8 @@ pub fn xor_with(seeds: [Int]) -> Setup {
   setup_for(exclusive_or, [2, 2, 1], seeds, 10, 10.0) catch _ { panic("the loss is finite") }
 }
 
-pub fn train_alone(setup: Setup, cell: Cell, seed: SeedId = 0) -> Outcome {
-  var run = Run(setup, cell, seed)
+pub fn train_alone(setup: Setup, cell: Cell, seed_id: SeedId = 0) -> Outcome {
+  var run = Run(setup, cell, seed_id)
   loop {
     if run.step() is some(outcome) { return outcome }
   }

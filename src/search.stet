@@ -43,9 +43,9 @@ fn train_all(setup: Setup, jobs: Jobs) {
   claim train_waiting.calls.size == jobs
 
   // Each run trains the cell and the seed that the board handed out.
-  claim before train(trained_setup, id, cell, seed) {
+  claim before train(trained_setup, id, cell, seed_id) {
     identical(trained_setup, setup)
-      and any Cells.start_next returned started { identical(started, some((id, cell, seed))) }
+      and any Cells.start_next returned started { identical(started, some((id, cell, seed_id))) }
   }
 
   cores.each(jobs, _ => train_waiting(setup))
@@ -54,25 +54,25 @@ fn train_all(setup: Setup, jobs: Jobs) {
 // This is one job's work.
 fn train_waiting(setup: Setup) {
   // It trains every run that it starts, and only stops when none is waiting.
-  claim after Cells.start_next returned some((started, _, started_seed)) {
-    train(id: started, seed: started_seed) returned _
+  claim after Cells.start_next returned some((started, _, started_seed_id)) {
+    train(id: started, seed_id: started_seed_id) returned _
   }
 
   claim last Cells.start_next returned none
 
-  while Cells.start_next() is some((id, cell, seed)) { train(setup, id, cell, seed) }
+  while Cells.start_next() is some((id, cell, seed_id)) { train(setup, id, cell, seed_id) }
 }
 
-fn train(setup: Setup, id: Id, cell: Cell, seed: SeedId) {
+fn train(setup: Setup, id: Id, cell: Cell, seed_id: SeedId) {
   // There's one run, which starts from this seed's weights.
-  claim before Run.new(shared_setup, _, run_seed) {
-    identical(shared_setup, setup) and run_seed == seed and Run.new never called
+  claim before Run.new(shared_setup, _, run_seed_id) {
+    identical(shared_setup, setup) and run_seed_id == seed_id and Run.new never called
   }
 
   // The board is asked again before every step.
   claim before Run.step(run) {
     identical(run.cell, cell)
-      and identical(run.start, setup.starts[seed])
+      and identical(run.start, setup.starts[seed_id])
       and last Cells.is_running(id) returned true
       and Cells.is_running.calls.size == Run.step.calls.size + 1
   }
@@ -89,23 +89,23 @@ fn train(setup: Setup, id: Id, cell: Cell, seed: SeedId) {
       and identical(outcome, some(:diverged(divergence)))
   }
 
-  claim before Cells.finish(finished, finished_seed) {
+  claim before Cells.finish(finished, finished_seed_id) {
     finished == id
-      and finished_seed == seed
+      and finished_seed_id == seed_id
       and Run.step.calls.size == setup.steps
       and last Run.step returned some(:finished)
   }
 
   // It never leaves its run open in a cell that's still running.
-  claim Cells.finish(id, seed) called
+  claim Cells.finish(id, seed_id) called
     or Cells.record_divergence(id) called
     or last Cells.is_running(id) returned false
 
-  var run = Run(setup, cell, seed)
+  var run = Run(setup, cell, seed_id)
   while Cells.is_running(id) {
     outcome = run.step() else continue
     match outcome {
-      :finished => Cells.finish(id, seed)
+      :finished => Cells.finish(id, seed_id)
       :diverged(divergence) => record_divergence(id, cell, divergence, setup.starts.size)
     }
 

@@ -129,12 +129,12 @@ test "a cell is logged below a divergence that rules it out, even if two come at
 
 test "a run that's cut short takes no step, and records nothing"
     with Cells = Board([0], [1.5, 3.0]) {
-  (low, low_cell, seed) = Cells.start_next() else panic("there are two cells")
+  (low, low_cell, seed_id) = Cells.start_next() else panic("there are two cells")
   (high, high_cell, _) = Cells.start_next() else panic("there are two cells")
-  train(parabola(4), low, low_cell, seed)
+  train(parabola(4), low, low_cell, seed_id)
 
   asked = Cells.is_running.calls.size
-  train(parabola(4), high, high_cell, seed)
+  train(parabola(4), high, high_cell, seed_id)
   expect Cells.is_running.calls.size == asked + 1
 
   // It may have been in the middle of a step that diverged.
@@ -165,7 +165,7 @@ Rival is Cells {
   }
 
   fn start_next(edit self) -> (Id, Cell, SeedId)? { @grid.start_next() }
-  fn finish(edit self, id: Id, seed: SeedId) { @grid.finish(id, seed) }
+  fn finish(edit self, id: Id, seed_id: SeedId) { @grid.finish(id, seed_id) }
   fn snapshot(self) -> Board { @grid }
 }
 
@@ -186,7 +186,7 @@ type SeedList = List<Seed> where 1 <= it.size <= 4
 
 // Whether each seed's run in this cell finishes, if nothing stops it.
 fn finishes(setup: Setup, cell: Cell) -> List<Bool> {
-  List.filled_by(setup.starts.size, seed => train_alone(setup, cell, seed) == :finished)
+  List.filled_by(setup.starts.size, seed_id => train_alone(setup, cell, seed_id) == :finished)
 }
 
 test "with several seeds, a search agrees with training every run" (
@@ -262,8 +262,8 @@ test "a cell is only overruled if all of its seeds finished" with Cells = Board(
   setup = setup_for(exclusive_or, [2, 3, 1], [3, 10], 30, 2.0)
   runs = List.filled_by(4, _ => Cells.start_next() else panic("there are four runs"))
   for at in order {
-    (id, cell, seed) = runs[at]
-    train(setup, id, cell, seed)
+    (id, cell, seed_id) = runs[at]
+    train(setup, id, cell, seed_id)
   }
 
   expect Log.lines[1..] == ["info: ruled out warmup=0 peak=0.7 status=\"{expected}\""]

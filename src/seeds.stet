@@ -1,6 +1,7 @@
 // The seeds that a search tries in every cell.
 
-// The place of a seed among the search's seeds, counting from the lowest.
+// The place of a seed among the search's seeds, counting from the lowest. A `seed_id` is always
+// one of these, and a `seed` is always the user's own number.
 pub type SeedId = Size
 
 pub type SeedCount = Int where it >= 1

@@ -100,14 +100,14 @@ pub type Run {
     if (old self).outcome is not none { identical(self, old self) }
   }
 
-pub fn Run.new(setup: Setup, cell: Cell, seed: SeedId) -> Run {
-  require seed < setup.starts.size
+pub fn Run.new(setup: Setup, cell: Cell, seed_id: SeedId) -> Run {
+  require seed_id < setup.starts.size
 
   claim result.cell == cell and result.steps_taken == 0 and result.outcome is none
-  claim identical(result.setup, setup) and identical(result.start, setup.starts[seed])
-  claim identical(result.network, setup.starts[seed].network)
+  claim identical(result.setup, setup) and identical(result.start, setup.starts[seed_id])
+  claim identical(result.network, setup.starts[seed_id].network)
 
-  start = setup.starts[seed]
+  start = setup.starts[seed_id]
   Run { setup, start, cell, network: start.network, measurement: start.measurement }
 }
 

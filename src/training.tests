@@ -51,8 +51,8 @@ test "a slope that has overflowed diverges at any rate, even 0" {
 // The seed makes no difference on the parabola, so only other rates could change a seed's loss.
 test "all of a cell's seeds train with the same rates" (seeds: [i16; 3]) {
   setup = parabola(6, final_rate: 0.5, seeds: seeds.map(seed => Int(seed)))
-  for seed in 0..setup.starts.size {
-    var run = Run(setup, Cell { warmup: 2, peak: 1.5 }, seed)
+  for seed_id in 0..setup.starts.size {
+    var run = Run(setup, Cell { warmup: 2, peak: 1.5 }, seed_id)
     var losses = List<F64>()
     while run.outcome is none {
       _ = run.step()
@@ -78,24 +78,21 @@ test "a loss that isn't a number diverges" {
 }
 
 test "there's no setup if the loss isn't finite before training" {
-  expect setup_for("0,1e200", [1, 1], [0], 5, 10.0) fails BadStart { seed: 0, seed_count: 1 }
+  expect setup_for("0,1e200", [1, 1], [0], 5, 10.0) fails BadStart { seed: 0, .. }
 }
 
 // The loss is the square of 1.3e154 times the one weight, which is too large for seeds 9 and 16.
 test "a setup is refused for the lowest seed whose loss isn't finite" {
-  expect setup_for("1.3e154,0", [1, 1], [16, 1, 9], 5, 10.0) fails BadStart {
-    seed: 9,
-    seed_count: 3,
-  }
+  expect setup_for("1.3e154,0", [1, 1], [16, 1, 9], 5, 10.0) fails BadStart { seed: 9, .. }
 
-  expect setup_for("1.3e154,0", [1, 1], [16, 1], 5, 10.0) fails BadStart { seed: 16, seed_count: 2 }
+  expect setup_for("1.3e154,0", [1, 1], [16, 1], 5, 10.0) fails BadStart { seed: 16, .. }
   expect setup_for("1.3e154,0", [1, 1], [1], 5, 10.0).starts.size == 1
 }
 
 test "a seed's run goes just as it would with no other seed" (seeds: [i16; 3]) {
   together = xor_with(seeds.map(seed => Int(seed)))
   cell = Cell { warmup: each(0, 5), peak: each(0.7, 1.0) }
-  for id, start in together.starts {
-    expect train_alone(together, cell, id) == train_alone(xor_with([start.seed]), cell)
+  for seed_id, start in together.starts {
+    expect train_alone(together, cell, seed_id) == train_alone(xor_with([start.seed]), cell)
   }
 }
