@@ -97,12 +97,12 @@ fn is_spacing(row: [Text]) -> Bool {
 }
 
 // A text from the start of one of its lines. It only moves forward.
-type Lines { rest: Str, number: Int = 1 }
+type Lines { rest: Str, line_number: Int = 1 }
 
-fn Lines.has_quote_in(edit self, number: Int) -> Bool {
-  while @number < number {
+fn Lines.has_quote_in(edit self, line_number: Int) -> Bool {
+  while @line_number < line_number {
     @rest = @rest.cut('\n').1 else panic("the reader found a row on this line")
-    @number += 1
+    @line_number += 1
   }
 
   @rest.cut('\n').0.has('"')

@@ -115,7 +115,8 @@ test "a line of spaces and tabs gives just what an empty line does" (
 
 test "a line with anything but spaces and tabs is a row" {
   line = each(`""`, `" "`, "\"\t\"", "\" \n \"", " x", "\u{b}", " \u{c}", "\u{a0}", " \u{feff}")
-  (before, number) = each(("", 1), ("\u{feff}", 1), ("\n \r\n", 3), ("\"x\n \n\",y\n\t\n1,2\n", 6))
+  (before, line_number) =
+    each(("", 1), ("\u{feff}", 1), ("\n \r\n", 3), ("\"x\n \n\",y\n\t\n1,2\n", 6))
   expect parse("{before}{line}{each("", "\n", "\r\n3,4\n")}", 2) fails Problem.wrong_width(at, 1, 2)
-    and at == number
+    and at == line_number
 }

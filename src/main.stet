@@ -47,17 +47,17 @@ fn main() -> u8 {
       and identical(peaks, given.peaks.items[..])
   }
 
-  claim before search.search(setup, grid, _) {
+  claim before search.search(setup, board, _) {
     last Setup.new returned made
       and identical(made, setup)
       and last Board.new returned fresh
-      and identical(grid, fresh)
-      and grid.seed_count == setup.starts.size
+      and identical(board, fresh)
+      and board.seed_count == setup.starts.size
   }
 
   // No search starts with a cell whose rate would pass its peak.
-  claim before search.search(setup, grid, _) {
-    every entry in grid.entries {
+  claim before search.search(setup, board, _) {
+    every entry in board.entries {
       not entry.cell.would_pass_peak(setup.steps, setup.final_rate)
     }
   }
@@ -92,14 +92,14 @@ fn run_search(given: Options) -> Board {
   examples = read_examples(given, memory_limit)
   shape = given.layers.shape
   seeds = given.all_seeds()
-  grid = Board(given.warmups.items, given.peaks.items, seeds.numbers.size)
+  board = Board(given.warmups.items, given.peaks.items, seeds.numbers.size)
 
   // A job that had no run to train would still take a thread's memory.
-  jobs = min(given.jobs else cores.count(), grid.entries.size * grid.seed_count)
-  memory.check_room(shape, examples, grid.seed_count, jobs, memory_limit)
+  jobs = min(given.jobs else cores.count(), board.entries.size * board.seed_count)
+  memory.check_room(shape, examples, board.seed_count, jobs, memory_limit)
 
   setup = Setup(examples, shape, seeds, given.steps, given.max_growth, given.final_rate?.rate)
-  search.search(setup, grid, jobs)
+  search.search(setup, board, jobs)
 }
 
 // The file's text is freed when this returns, so training has its room.

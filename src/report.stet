@@ -22,41 +22,41 @@ const several_seeds_legend = """
 
   """
 
-pub fn render(grid: Board) -> Text {
-  claim result.starts_with(unicode.format_table(table_of(grid), []))
+pub fn render(board: Board) -> Text {
+  claim result.starts_with(unicode.format_table(table_of(board), []))
 
-  legend = if names_seeds(grid.seed_count) { several_seeds_legend } else { one_seed_legend }
-  "{unicode.format_table(table_of(grid), [])}\n{legend}"
+  legend = if names_seeds(board.seed_count) { several_seeds_legend } else { one_seed_legend }
+  "{unicode.format_table(table_of(board), [])}\n{legend}"
 }
 
-fn table_of(grid: Board) -> List<List<Text>> {
+fn table_of(board: Board) -> List<List<Text>> {
   // Every cell is shown.
-  claim every entry in grid.entries {
+  claim every entry in board.entries {
     any row in result[1..] {
-      any column in 2..row.size { shows(result[0], row, column, grid, entry) }
+      any column in 2..row.size { shows(result[0], row, column, board, entry) }
     }
   }
 
   // Every mark is that of the cell which its row and column name.
   claim every row in result[1..] {
     every column in 2..row.size {
-      any entry in grid.entries { shows(result[0], row, column, grid, entry) }
+      any entry in board.entries { shows(result[0], row, column, board, entry) }
     }
   }
 
   // Every answer is for its own row's warmup.
   claim every row in result[1..] {
-    any entry in grid.entries { answers(row, grid, entry.cell.warmup) }
+    any entry in board.entries { answers(row, board, entry.cell.warmup) }
   }
 
-  warmups = distinct(grid.entries.map(entry => entry.cell.warmup))
-  peaks = distinct(grid.entries.map(entry => entry.cell.peak))
+  warmups = distinct(board.entries.map(entry => entry.cell.warmup))
+  peaks = distinct(board.entries.map(entry => entry.cell.peak))
   titles = titles_of(peaks)
-  rows = warmups.map(warmup => row_of(grid, warmup, peaks))
+  rows = warmups.map(warmup => row_of(board, warmup, peaks))
   prove every at, warmup in warmups {
     every column, peak in peaks {
-      every entry in grid.entries {
-        if entry.cell == Cell { warmup, peak } { shows(titles, rows[at], 2 + column, grid, entry) }
+      every entry in board.entries {
+        if entry.cell == Cell { warmup, peak } { shows(titles, rows[at], 2 + column, board, entry) }
       }
     }
   }
@@ -64,15 +64,15 @@ fn table_of(grid: Board) -> List<List<Text>> {
   [titles] + rows
 }
 
-spec fn shows(titles: [Text], row: [Text], column: Int, grid: Board, entry: Entry) -> Bool {
+spec fn shows(titles: [Text], row: [Text], column: Int, board: Board, entry: Entry) -> Bool {
   2 <= column < row.size == titles.size
     and row[0] == "{entry.cell.warmup}"
     and titles[column] == title_of(entry.cell.peak)
-    and row[column] == entry.status.label(grid.seed_count)
+    and row[column] == entry.status.label(board.seed_count)
 }
 
-spec fn answers(row: [Text], grid: Board, warmup: Warmup) -> Bool {
-  row.size >= 2 and row[0] == "{warmup}" and match grid.highest_stable_peak(warmup) {
+spec fn answers(row: [Text], board: Board, warmup: Warmup) -> Bool {
+  row.size >= 2 and row[0] == "{warmup}" and match board.highest_stable_peak(warmup) {
     some(peak) => row[1] == "{peak}"
     none => row[1] == "none"
   }
@@ -88,19 +88,20 @@ fn titles_of(peaks: [Peak]) -> List<Text> {
 
 fn title_of(peak: Peak) -> Text { "peak {peak}" }
 
-fn row_of(grid: Board, warmup: Warmup, peaks: [Peak]) -> List<Text> {
+fn row_of(board: Board, warmup: Warmup, peaks: [Peak]) -> List<Text> {
   claim result.size == 2 + peaks.size
-  claim answers(result, grid, warmup)
+  claim answers(result, board, warmup)
   claim every at, peak in peaks {
-    grid.status_of(Cell { warmup, peak }) is some(status)
-      and result[2 + at] == status.label(grid.seed_count)
+    board.status_of(Cell { warmup, peak }) is some(status)
+      and result[2 + at] == status.label(board.seed_count)
   }
 
-  highest: Text = if grid.highest_stable_peak(warmup) is some(peak) { "{peak}" } else { "none" }
+  highest: Text = if board.highest_stable_peak(warmup) is some(peak) { "{peak}" } else { "none" }
   var row: List<Text> = ["{warmup}", highest]
   for peak in peaks {
-    status = grid.status_of(Cell { warmup, peak }) else panic("each warmup is tried with each peak")
-    row.push(status.label(grid.seed_count))
+    status =
+      board.status_of(Cell { warmup, peak }) else panic("each warmup is tried with each peak")
+    row.push(status.label(board.seed_count))
   }
 
   row

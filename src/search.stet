@@ -12,8 +12,8 @@ pub type Jobs = Int where 1 <= it <= 256
 locked port Cells = Board { start_next, is_running, finish, record_divergence, snapshot }
 
 // Returns the board once every cell is settled.
-pub fn search(setup: Setup, take grid: Board, jobs: Jobs) -> Board {
-  require grid.seed_count == setup.starts.size
+pub fn search(setup: Setup, take board: Board, jobs: Jobs) -> Board {
+  require board.seed_count == setup.starts.size
 
   claim every entry in result.entries { entry.status is not :waiting | :running }
 
@@ -25,7 +25,7 @@ pub fn search(setup: Setup, take grid: Board, jobs: Jobs) -> Board {
   claim never uses Board.finish except [train]
   claim never uses Board.record_divergence except [train]
 
-  settled = with Cells = grid {
+  settled = with Cells = board {
     train_all(setup, jobs)
     Cells.snapshot()
   }

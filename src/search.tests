@@ -7,14 +7,14 @@ import ./seeds { SeedCount }
 with Log = FakeLog.new()
 
 // With four steps, 1.5 diverges unless its warmup takes all four, and 3 always does.
-fn small_grid() -> Board { Board([0, 2, 4], [0.5, 1.5, 3.0]) }
+fn small_board() -> Board { Board([0, 2, 4], [0.5, 1.5, 3.0]) }
 
-fn labels(grid: Board) -> Text {
-  grid.entries.map(entry => entry.status.label(grid.seed_count)).join(" ")
+fn labels(board: Board) -> Text {
+  board.entries.map(entry => entry.status.label(board.seed_count)).join(" ")
 }
 
 test "one job runs no cell that an earlier one rules out" {
-  expect labels(search(parabola(4), small_grid(), 1))
+  expect labels(search(parabola(4), small_board(), 1))
     == "stable stable stable stable diverged@4 inferred diverged@3 inferred inferred"
 }
 
@@ -28,11 +28,11 @@ test "a search settles its grid, with the same stable cells as training each one
   extra_jobs: Count,
 ) {
   setup = parabola(4)
-  grid = Board(warmups.map(warmup => warmup), heights.map(height => 0.75 + F64(height) * 0.25))
-  cells = grid.entries.map(entry => entry.cell)
+  board = Board(warmups.map(warmup => warmup), heights.map(height => 0.75 + F64(height) * 0.25))
+  cells = board.entries.map(entry => entry.cell)
   diverging = cells.filter(cell => train_alone(setup, cell) != :finished)
 
-  settled = simulate(only: [], () => search(setup, grid, 1 + extra_jobs))
+  settled = simulate(only: [], () => search(setup, board, 1 + extra_jobs))
   expect settled.entries.map(entry => entry.cell) == cells
   for entry in settled.entries {
     is_unstable =
@@ -55,7 +55,7 @@ test "each divergence is logged with the cells that it rules out" {
   ]
 }
 
-fn has_divergence_above(entries: [Entry], cell: Cell) -> Bool {
+fn has_dominating_divergence(entries: [Entry], cell: Cell) -> Bool {
   entries.any(
     other => other.status is :diverged(_)
       and other.cell.peak <= cell.peak
@@ -66,7 +66,7 @@ fn has_divergence_above(entries: [Entry], cell: Cell) -> Bool {
 fn no_dominated_cell_runs() -> Bool {
   entries = Cells.snapshot().entries
   entries.all(
-    entry => entry.status is not :running or not has_divergence_above(entries, entry.cell)
+    entry => entry.status is not :running or not has_dominating_divergence(entries, entry.cell)
   )
 }
 
@@ -75,7 +75,7 @@ fn clearances(id: Id) -> List<Bool> {
   Cells.is_running.calls.filter(call => call.args.id == id).filter_map(call => call.result)
 }
 
-test "no cell runs after a divergence dominates it" with Cells = small_grid() {
+test "no cell runs after a divergence dominates it" with Cells = small_board() {
   setup = parabola(4)
   jobs = each(2, 4, 9)
   always(no_dominated_cell_runs, () => simulate(only: [], () => train_all(setup, jobs)))
@@ -91,14 +91,14 @@ test "no cell runs after a divergence dominates it" with Cells = small_grid() {
     unless: clearances(5) == [true, false],
   )
 
-  grid = Cells.snapshot()
-  expect [0, 2, 4].map(warmup => grid.highest_stable_peak(warmup)) == [0.5, 0.5, 1.5]
-  for entry in grid.entries {
+  board = Cells.snapshot()
+  expect [0, 2, 4].map(warmup => board.highest_stable_peak(warmup)) == [0.5, 0.5, 1.5]
+  for entry in board.entries {
     expect match entry.status {
       :waiting | :running => false
       :finished => train_alone(setup, entry.cell) == :finished
       :diverged(divergence) => train_alone(setup, entry.cell) == :diverged(divergence)
-      :ruled_out(_) => has_divergence_above(grid.entries, entry.cell)
+      :ruled_out(_) => has_dominating_divergence(board.entries, entry.cell)
     }
   }
 
@@ -114,8 +114,8 @@ fn logged_cell(line: Str) -> Cell? {
 }
 
 test "a cell is logged below a divergence that rules it out, even if two come at once" {
-  (setup, grid) = each((parabola(4), small_grid()), (xor_with([2, 4, 6]), xor_grid(3)))
-  _ = simulate(only: [], () => search(setup, grid, each(2, 4, 9)))
+  (setup, board) = each((parabola(4), small_board()), (xor_with([2, 4, 6]), xor_board(3)))
+  _ = simulate(only: [], () => search(setup, board, each(2, 4, 9)))
   var diverged: Cell? = none
   for line in Log.lines {
     cell = logged_cell(line) else panic("each line names a cell")
@@ -148,30 +148,30 @@ test "a run that's cut short takes no step, and records nothing"
 
 // Stands in for another thread, whose run of cell 0 diverges once the board has cleared
 // `steps_left` more steps.
-locked type Rival { grid: Board, steps_left: Int }
+locked type Rival { board: Board, steps_left: Int }
 
 Rival is Cells {
   fn is_running(edit self, id: Id) -> Bool {
     if @steps_left == 0 {
-      _ = @grid.record_divergence(0, Divergence { seed: 0, step: 1, loss: 99.0 })
+      _ = @board.record_divergence(0, Divergence { seed: 0, step: 1, loss: 99.0 })
     }
 
     @steps_left -= 1
-    @grid.is_running(id)
+    @board.is_running(id)
   }
 
   fn record_divergence(edit self, id: Id, divergence: Divergence) -> List<Entry> {
-    @grid.record_divergence(id, divergence)
+    @board.record_divergence(id, divergence)
   }
 
-  fn start_next(edit self) -> (Id, Cell, SeedId)? { @grid.start_next() }
-  fn finish(edit self, id: Id, seed_id: SeedId) { @grid.finish(id, seed_id) }
-  fn snapshot(self) -> Board { @grid }
+  fn start_next(edit self) -> (Id, Cell, SeedId)? { @board.start_next() }
+  fn finish(edit self, id: Id, seed_id: SeedId) { @board.finish(id, seed_id) }
+  fn snapshot(self) -> Board { @board }
 }
 
 test "a run is stopped before whichever step follows the divergence" {
   steps_taken = each(0..10)
-  with Cells = Rival { grid: Board([0], [0.25, 0.5]), steps_left: steps_taken } {
+  with Cells = Rival { board: Board([0], [0.25, 0.5]), steps_left: steps_taken } {
     _ = Cells.start_next()
     always(no_dominated_cell_runs, () => train_all(parabola(10), 1))
     expect labels(Cells.snapshot()) == "diverged@1 cut-short"
@@ -179,7 +179,7 @@ test "a run is stopped before whichever step follows the divergence" {
   }
 }
 
-fn xor_grid(seed_count: SeedCount) -> Board { Board([0, 5, 10], [0.5, 0.7, 1.0], seed_count) }
+fn xor_board(seed_count: SeedCount) -> Board { Board([0, 5, 10], [0.5, 0.7, 1.0], seed_count) }
 
 type Seed = Int where -20 <= it <= 20
 type SeedList = List<Seed> where 1 <= it.size <= 4
@@ -194,15 +194,16 @@ test "with several seeds, a search agrees with training every run" (
   extra_jobs: Count,
 ) {
   setup = xor_with(seeds.map(seed => seed))
-  grid = xor_grid(setup.starts.size)
-  diverging = grid.entries.map(entry => entry.cell).filter(cell => finishes(setup, cell).has(false))
+  board = xor_board(setup.starts.size)
+  diverging =
+    board.entries.map(entry => entry.cell).filter(cell => finishes(setup, cell).has(false))
 
-  settled = simulate(only: [], () => search(setup, grid, 1 + 2 * extra_jobs))
+  settled = simulate(only: [], () => search(setup, board, 1 + 2 * extra_jobs))
   for Entry { cell, status } in settled.entries {
     is_unstable = diverging.any(other => other.peak <= cell.peak and other.warmup >= cell.warmup)
     expect (status is :finished) == not is_unstable
     if status is :ruled_out(timing) {
-      expect has_divergence_above(settled.entries, cell)
+      expect has_dominating_divergence(settled.entries, cell)
       if extra_jobs == 0 { expect timing is :inferred }
     }
 
@@ -216,26 +217,26 @@ test "with several seeds, a search agrees with training every run" (
   expect Log.lines.size == settled.entries.count(entry => entry.status is not :finished)
 }
 
-test "no seed runs after another's divergence dominates its cell" with Cells = xor_grid(3) {
+test "no seed runs after another's divergence dominates its cell" with Cells = xor_board(3) {
   setup = xor_with([2, 4, 6])
   jobs = each(2, 4, 9)
   always(no_dominated_cell_runs, () => simulate(only: [], () => train_all(setup, jobs)))
 
-  grid = Cells.snapshot()
-  expect [0, 5, 10].map(warmup => grid.highest_stable_peak(warmup)) == [0.5, 0.7, 1.0]
+  board = Cells.snapshot()
+  expect [0, 5, 10].map(warmup => board.highest_stable_peak(warmup)) == [0.5, 0.7, 1.0]
 
   // Calls overlap, so it's their indexes and not their places in the list that put them in order.
   for record in Cells.record_divergence.calls {
-    diverged = grid.entries[record.args.id]
+    diverged = board.entries[record.args.id]
     for asked in Cells.is_running.calls {
-      if has_divergence_above([diverged], grid.entries[asked.args.id].cell) {
+      if has_dominating_divergence([diverged], board.entries[asked.args.id].cell) {
         expect asked.start_index < try record.end_index or asked.result == false
       }
     }
   }
 
   // In a stable cell, each of the three seeds was cleared for each of its ten steps.
-  for id, entry in grid.entries {
+  for id, entry in board.entries {
     if entry.status is :finished { expect clearances(id) == List.filled(30, true) }
   }
 }
