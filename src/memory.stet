@@ -1,6 +1,7 @@
 // Works out whether a search fits in memory. The system may grant more memory than it has, and then
 // kill the program without a message, so this is asked before the dataset is parsed, and again
 // before any network is made.
+import ./csv_extent { extent_of }
 import ./dataset { Dataset, Width }
 import ./network { Shape }
 import ./seeds { SeedCount, names_seeds }
@@ -16,8 +17,6 @@ const small_list_waste = 0.3
 const large_list_waste = 0.05
 const bytes_per_thread = 90_000.0
 const most_spare_per_thread = 100_000.0
-
-const csv_marks = ascii_set(",\"\r\n")
 
 // How much some work would need, and the limit that this is over.
 data Excess { needed_bytes: F64, limit_bytes: F64 }
@@ -69,35 +68,6 @@ fn bytes_to_parse(text: Str) -> F64 {
   copies = min(F64(extent.columns) * F64(extent.longest_cell), F64(text.size))
   for_reader = bookkeeping_per_column * F64(extent.columns) + copies
   F64(text.size) + for_reader + bytes_per_number * F64(extent.numbers)
-}
-
-// `numbers` counts the cells that could hold one of an example's, and `columns` is the most cells
-// in any row.
-data Extent { numbers: Int = 0, columns: Int = 1, longest_cell: Int = 0 }
-
-// Measures CSV text without copying any of it.
-fn extent_of(text: [u8]) -> Extent {
-  var extent = Extent {}, at = 0, cell_start = 0, column = 1, is_quoted = false
-  while text[at..].find_in(csv_marks) is some(offset) {
-    mark = text[at + offset]
-    at += offset + 1
-    if mark == '"' { is_quoted = not is_quoted }
-    if mark == '"' or is_quoted { continue }
-
-    extent.add_cell(at - 1 - cell_start, column, ends_row: mark != ',')
-    cell_start = at
-    column = if mark == ',' { column + 1 } else { 1 }
-  }
-
-  extent.add_cell(text.size - cell_start, column, ends_row: true)
-  extent
-}
-
-fn Extent.add_cell(edit self, size: Int, column: Int, ends_row: Bool) {
-  is_alone = column == 1 and ends_row
-  if size > 0 and not is_alone { @numbers += 1 }
-  @columns = max(@columns, column)
-  @longest_cell = max(@longest_cell, size)
 }
 
 // Fails if the seeds, with `runs` runs at once, would need more than `limit` bytes.

@@ -1,4 +1,3 @@
-import csv
 import ./samples { shape_of }
 
 fn check_for(widths: [dataset.Width], runs: Int, limit: Int?, seed_count: SeedCount = 1) {
@@ -44,25 +43,4 @@ test "a refusal says how much memory is needed" {
 test "a dataset fits if the limit covers its text, its numbers and a row" {
   check_room_to_parse("0,1,1\n1,1,0.5\n", 215)
   expect check_room_to_parse("0,1,1\n1,1,0.5\n", 214) fails DatasetShortage.to_parse(_)
-}
-
-type Piece = digit | comma | line_end | crlf | quoted
-
-test "a text's extent is that of the rows which the CSV reader finds" (pieces: List<Piece>) {
-  text = pieces
-    .map(piece => match piece {
-      :digit => "7"
-      :comma => ","
-      :line_end => "\n"
-      :crlf => "\r\n"
-      :quoted => ",\"a,\n\"\"\","
-    })
-    .join("")
-  rows = csv.rows(text, ',')
-
-  extent = extent_of(text.bytes)
-  expect extent.numbers
-    == rows.filter(row => row.size > 1).sum(row => row.count(cell => cell != ""))
-  expect extent.columns == (rows.map(row => row.size).max() else 1)
-  expect rows.all(row => row.all(cell => cell.size <= extent.longest_cell))
 }
