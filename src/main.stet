@@ -96,7 +96,7 @@ fn run_search(given: Options) -> Board {
 
   // A job that had no run to train would still take a thread's memory.
   jobs = min(given.jobs else cores.count(), board.entries.size * board.seed_count)
-  memory.check_room(shape, examples, board.seed_count, jobs, memory_limit)
+  memory.check_room_to_train(shape, examples, board.seed_count, jobs, memory_limit)
 
   setup = Setup(examples, shape, seeds, given.steps, given.max_growth, given.final_rate?.rate)
   search.search(setup, board, jobs)

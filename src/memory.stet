@@ -1,6 +1,7 @@
 // Works out whether a search fits in memory. The system may grant more memory than it has, and then
 // kill the program without a message, so this is asked before the dataset is parsed, and again
-// before any network is made.
+// before any network is made. The constants beside each estimate were fitted to the built program,
+// and test/memory_measured.sh checks them.
 import ./csv_extent { extent_of }
 import ./dataset { Dataset, Width }
 import ./network { Shape }
@@ -8,15 +9,6 @@ import ./seeds { SeedCount, names_seeds }
 
 const bytes_per_number = 8.0
 const bytes_per_megabyte = 1_048_576.0
-
-// These were measured on the built program, and test/memory_measured.sh checks them. They're in
-// bytes, except that a waste is a share of the list's size.
-const bookkeeping_per_column = 48.0
-const bookkeeping_per_list = 40.0
-const small_list_waste = 0.3
-const large_list_waste = 0.05
-const bytes_per_thread = 90_000.0
-const most_spare_per_thread = 100_000.0
 
 // How much some work would need, and the limit that this is over.
 data Excess { needed_bytes: F64, limit_bytes: F64 }
@@ -61,6 +53,9 @@ pub fn check_room_to_parse(text: Str, limit: Int?) {
   }
 }
 
+// The bytes that the CSV reader's row takes for each column, apart from the cell's own text.
+const bookkeeping_per_column = 48.0
+
 fn bytes_to_parse(text: Str) -> F64 {
   extent = extent_of(text.bytes)
 
@@ -71,15 +66,24 @@ fn bytes_to_parse(text: Str) -> F64 {
 }
 
 // Fails if the seeds, with `runs` runs at once, would need more than `limit` bytes.
-pub fn check_room(shape: Shape, examples: Dataset, seed_count: SeedCount, runs: Int, limit: Int?) {
+pub fn check_room_to_train(
+  shape: Shape,
+  examples: Dataset,
+  seed_count: SeedCount,
+  runs: Int,
+  limit: Int?,
+) {
   limit_bytes = F64(limit else return)
-  needed_bytes = bytes_needed(shape.widths, examples, seed_count, runs)
+  needed_bytes = bytes_to_train(shape.widths, examples, seed_count, runs)
   if needed_bytes <= limit_bytes { return }
 
+  // The dataset is only to blame if no network for its columns would fit. The smallest usually has
+  // no hidden layer, and so inputs * outputs weights. But if there are many of both, one hidden
+  // unit is smaller, with inputs + outputs.
   (inputs, outputs) = (shape.widths[0], shape.widths[shape.widths.size - 1])
   least_bytes = min(
-    bytes_needed([inputs, outputs], examples, 1, 1),
-    bytes_needed([inputs, 1, outputs], examples, 1, 1),
+    bytes_to_train([inputs, outputs], examples, 1, 1),
+    bytes_to_train([inputs, 1, outputs], examples, 1, 1),
   )
   if least_bytes > limit_bytes {
     fail DatasetShortage.to_train(Excess { needed_bytes: least_bytes, limit_bytes })
@@ -88,8 +92,15 @@ pub fn check_room(shape: Shape, examples: Dataset, seed_count: SeedCount, runs: 
   fail SearchShortage { excess: Excess { needed_bytes, limit_bytes }, seed_count, runs }
 }
 
+// The bytes that a job's thread takes, however small its network is.
+const bytes_per_thread = 90_000.0
+
+// A thread keeps spare room for each size of list that it uses. That's taken to be as much as its
+// run's lists, up to this many bytes.
+const most_spare_per_thread = 100_000.0
+
 // This counts in floats, since the total may not fit in an Int.
-fn bytes_needed(widths: [Width], examples: Dataset, seed_count: SeedCount, runs: Int) -> F64 {
+fn bytes_to_train(widths: [Width], examples: Dataset, seed_count: SeedCount, runs: Int) -> F64 {
   // These are the bytes in one copy of the weights and biases, and in a number for each unit.
   var weights = 0.0, units = list_bytes(F64(widths[0]))
   for at in 1..widths.size {
@@ -101,16 +112,23 @@ fn bytes_needed(widths: [Width], examples: Dataset, seed_count: SeedCount, runs:
   // Each seed has its starting weights, with their slopes.
   for_seed = 2.0 * weights
 
-  // A run has its weights, their last slopes and their next, and each unit's value and slope. Its
-  // thread keeps spare room for each size of list that it uses.
+  // A run has its weights, their last slopes and their next, and each unit's value and slope.
   in_lists = 3.0 * weights + 2.0 * units
   for_run = in_lists + bytes_per_thread + min(in_lists, most_spare_per_thread)
 
   bytes_per_number * F64(examples.numbers.size) + F64(seed_count) * for_seed + F64(runs) * for_run
 }
 
-// What a list of this many numbers takes. The allocator rounds it up, and leaves gaps between the
-// smaller ones. In a narrow layer, the bookkeeping is most of it.
+// The bytes that a list takes even if it's short. In a narrow layer, that's most of it.
+const bookkeeping_per_list = 40.0
+
+// The share that the allocator adds to a list of under 4 MB, by rounding it up and leaving gaps.
+const small_list_waste = 0.3
+
+// The share that it adds to a larger list, which is only rounded up.
+const large_list_waste = 0.05
+
+// What a list of this many numbers takes.
 fn list_bytes(numbers: F64) -> F64 {
   bytes = bytes_per_number * numbers
   waste = if bytes < 4.0 * bytes_per_megabyte { small_list_waste } else { large_list_waste }

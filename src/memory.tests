@@ -1,7 +1,7 @@
 import ./samples { shape_of }
 
 fn check_for(widths: [dataset.Width], runs: Int, limit: Int?, seed_count: SeedCount = 1) {
-  check_room(shape_of(widths), dataset.parse("0,1,1\n1,1,0\n", 3), seed_count, runs, limit)
+  check_room_to_train(shape_of(widths), dataset.parse("0,1,1\n1,1,0\n", 3), seed_count, runs, limit)
 }
 
 // The examples take 48 bytes. With their lists, the 13 weights and biases take 295.2, and the 6
@@ -23,6 +23,13 @@ test "the dataset is blamed just if no shape, seeds or jobs would fit" {
   (runs, seed_count) = (each(1, 4), each(1, 2))
   expect check_for([2, 3, 1], runs, 91_382, seed_count) fails DatasetShortage.to_train(_)
   expect check_for([2, 3, 1], runs, 91_383, seed_count) fails SearchShortage { .. }
+}
+
+// With no hidden layer, the smallest search would take 2 MB.
+test "a dataset with many inputs and targets isn't blamed if one hidden unit would fit" {
+  examples = dataset.parse("1,".repeat(399) + "1", 400)
+  shape = shape_of([200, 200])
+  expect check_room_to_train(shape, examples, 1, 1, 500_000) fails SearchShortage { .. }
 }
 
 test "a need that's beyond any Int is refused, unless there's no limit" {
