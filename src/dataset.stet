@@ -43,27 +43,14 @@ pub fn parse(text: Str, width: Width, header: Header? = none) -> Dataset {
   }
 
   var reader = csv.reader(text, ','), lines = Lines { rest: text }
-  var numbers = List<F64>(), is_first_row = true
+  if not next_row(edit reader, edit lines) { fail Problem.no_examples }
+
+  var numbers = List<F64>()
+  if not starts_with_header(reader, width, header) { add_example(edit numbers, reader, width) }
   while next_row(edit reader, edit lines) {
-    invariant is_first_row == (next_row.calls.size == 0)
-    invariant if is_first_row {
-      numbers.size == 0
-    } else if header is some(said) {
-      holds_rows(numbers, width, next_row.calls.size, said)
-    }
+    invariant if header is some(said) { holds_rows(numbers, width, next_row.calls.size, said) }
 
-    if is_first_row and header is none and is_column_numbers(reader.row) {
-      fail Problem.ambiguous_first_row(reader.line)
-    }
-
-    if reader.row.size != width {
-      fail Problem.wrong_width(reader.line, reader.row.size, width)
-    }
-
-    if replace(edit is_first_row, false) and is_header(reader.row, header) { continue }
-    for index, cell in reader.row {
-      numbers.push(parse_number(cell) else fail Problem.not_a_number(reader.line, index + 1))
-    }
+    add_example(edit numbers, reader, width)
   }
 
   if numbers.is_empty() { fail Problem.no_examples }
@@ -72,6 +59,33 @@ pub fn parse(text: Str, width: Width, header: Header? = none) -> Dataset {
 
 spec fn holds_rows(numbers: [F64], width: Int, row_count: Int, header: Header) -> Bool {
   numbers.size == width * if header is :yes { row_count - 1 } else { row_count }
+}
+
+// Judges the first row, which the reader is on. The order of these rules decides the message.
+// Column numbers are refused first, even if they don't fit the shape. The width is checked next, so
+// that a header has to fit the shape too.
+fn starts_with_header(reader: csv.Reader, width: Width, header: Header?) -> Bool {
+  if header is none and is_column_numbers(reader.row) {
+    fail Problem.ambiguous_first_row(reader.line)
+  }
+
+  check_width(reader, width)
+  is_header(reader.row, header)
+}
+
+// Adds the row that the reader is on.
+fn add_example(edit numbers: List<F64>, reader: csv.Reader, width: Width) {
+  check_width(reader, width)
+  for index, cell in reader.row {
+    number = parse_finite(cell) else fail Problem.not_a_number(reader.line, index + 1)
+    numbers.push(tiny.flush(number))
+  }
+}
+
+fn check_width(reader: csv.Reader, width: Width) {
+  if reader.row.size != width {
+    fail Problem.wrong_width(reader.line, reader.row.size, width)
+  }
 }
 
 // The reader skips empty lines, but gives a line of spaces and tabs as a row. Only the line itself
@@ -135,9 +149,9 @@ fn is_numeral(word: Str) -> Bool {
   true
 }
 
-fn parse_number(text: Str) -> F64? {
+fn parse_finite(text: Str) -> F64? {
   number = try text.trim().to_float()
-  if number.is_finite() { tiny.flush(number) } else { none }
+  if number.is_finite() { number } else { none }
 }
 
 pub fn Dataset.example_count(self) -> Int { @numbers.size / @width }
