@@ -13,9 +13,6 @@
 ## Other rules
 - Low peaks start first, and long warmups first among those. So with one job, nothing is cut short or overruled.
 - A run has begun once a job has taken it. A cell that's ruled out during a step stays `cut-short`, even if that step ends its last run.
-- Only a cell's first recorded divergence is shown or logged.
-- Warmups, peaks and seeds may come in any order, and repeats inside one list are dropped.
-- `--max-growth` is at least 1.
 - A final rate is read as the nearest float, so `-0` and `1e-999` both mean 0. A step at a rate of 0 still diverges if a slope has overflowed.
 - With a peak outside 1e-30 to 1e30, or over 10^12 steps, rounding may take the rate off its straight lines, or to the peak early.
 - The dataset isn't scaled or shuffled.
